@@ -1,0 +1,44 @@
+// Terms for tests, and a slow model of Wald's test that shares no code with the program.
+import big { Nat }
+import ./percent { Percent }
+import ./wald { Boundary, Terms }
+
+// Takes the acceptable rate, the unacceptable rate, the reject risk and the accept risk.
+pub fn terms_of(text: Str) -> Terms {
+  percents = text.words().map(word => Percent.read(word) else panic("not a percentage"))
+  [acceptable, unacceptable, reject_risk, accept_risk] = percents else panic("expected four")
+  Terms { acceptable, unacceptable, reject_risk, accept_risk }
+}
+
+pub const varied_terms: List<Text> = [
+  "2% 8% 5% 10%",
+  "1% 6% 5% 10%",
+  "10% 40% 20% 15%",
+  "10% 30% 10% 10%",  // Two errors in two files are exactly on the reject line.
+  "25% 75% 10% 10%",  // Every other file has a count that's exactly on each line.
+  "20% 60% 20% 20%",  // Two clean files are exactly on the accept line.
+  "5% 95% 40% 40%",   // The first file always decides.
+  "30% 50% 49% 50%",  // The lines are less than one error apart.
+  "90% 99% 5% 10%",
+  "49.999999% 50% 5% 5%",
+  "0.000001% 99.999999% 0.000001% 0.000001%",
+]
+
+const certain = 100_000_000
+
+fn number(value: Int) -> Nat { Nat.from_u64(u64(value)) }
+
+fn likelihood(rate: Percent, files: Int, errors: Int) -> Nat {
+  number(rate.parts).pow(errors).mul(number(certain - rate.parts).pow(files - errors))
+}
+
+// Wald accepts if bad / good <= beta / (1 - alpha), and rejects if it's >= (1 - beta) / alpha.
+pub fn model_boundary(terms: Terms, files: Int, errors: Int) -> Boundary? {
+  good = likelihood(terms.acceptable, files, errors)
+  bad = likelihood(terms.unacceptable, files, errors)
+  alpha = terms.reject_risk.parts
+  beta = terms.accept_risk.parts
+  if bad.mul(number(certain - alpha)).compare(good.mul(number(beta))) <= 0 { return :accept }
+  if bad.mul(number(alpha)).compare(good.mul(number(certain - beta))) >= 0 { return :reject }
+  none
+}
