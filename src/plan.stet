@@ -1,0 +1,74 @@
+// The whole-number limits that a reviewer works to, for each number of files up to the maximum.
+import ./wald { Boundary, Line, Terms, Test }
+
+pub type MaxSample = Int where it >= 1, "must be at least 1"
+
+// Accept with `accept` errors or fewer, and reject with `reject` or more. A limit that no count can
+// reach yet is just outside the possible counts: -1, or one more than the number of files.
+pub data Limits { accept: Int, reject: Int }
+
+pub type Plan {
+  pub readonly terms: Terms,
+  pub readonly limits: List<Limits>,  // Indexed by the number of files checked, from 0.
+}
+  claim @limits.size >= 2
+  // Nothing is decided before the first file.
+  claim @limits[0].accept < 0
+  // No count both accepts and rejects, and it takes an error to reject.
+  claim every limits in @limits { limits.accept < limits.reject and limits.reject >= 1 }
+  // Checking another file never lowers a limit.
+  claim every files in 1..@limits.size {
+    @limits[files - 1].accept <= @limits[files].accept
+      and @limits[files - 1].reject <= @limits[files].reject
+  }
+
+pub fn Plan.new(terms: Terms, max_sample: MaxSample) -> Plan {
+  claim result.max_sample() == max_sample
+
+  wald = Test(terms)
+  var limits: List<Limits> = [Limits { accept: -1, reject: 1 }]
+  for before in 0..max_sample { limits.push(next_limits(wald, before + 1, limits[before])) }
+  Plan { terms, limits }
+}
+
+// The lines climb by less than one error a file, so each limit either stays or goes up by one.
+fn next_limits(wald: Test, files: Int, previous: Limits) -> Limits {
+  can_accept_more = wald.boundary_at(files, previous.accept + 1) == :accept
+  still_rejects = wald.boundary_at(files, previous.reject) == :reject
+  Limits {
+    accept: if can_accept_more { previous.accept + 1 } else { previous.accept },
+    reject: if still_rejects { previous.reject } else { previous.reject + 1 },
+  }
+}
+
+pub fn Plan.max_sample(self) -> Int { @limits.size - 1 }
+
+pub fn Plan.line(self, boundary: Boundary) -> Line { Test(@terms).line(boundary) }
+
+// Returns none if no count can reach the boundary after that many files.
+pub fn Plan.limit(self, boundary: Boundary, files: Int) -> Int? {
+  errors = match boundary {
+    :accept => @limits[files].accept
+    :reject => @limits[files].reject
+  }
+
+  if 0 <= errors <= files { errors } else { none }
+}
+
+// The numbers of files from `first` to `last`, which all have the same value.
+pub data Stretch<T> { first: Int, last: Int, value: T }
+
+// Splits the numbers of files from 1 to `last` wherever their value changes.
+pub fn stretches<T: Equal + Copy>(last: Int, value_at: fn(Int) -> T) -> List<Stretch<T>> {
+  var found = List<Stretch<T>>()
+  for files in 1..=last {
+    value = value_at(files)
+    if found.last() is some(open) and open.value == value {
+      found[found.size - 1].last = files
+    } else {
+      found.push(Stretch { first: files, last: files, value })
+    }
+  }
+
+  found
+}
