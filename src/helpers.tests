@@ -1,6 +1,7 @@
 // Terms for tests, and a slow model of Wald's test that shares no code with the program.
 import big { Nat }
 import ./percent { Percent }
+import ./review { Finding }
 import ./wald { Boundary, Terms }
 
 // Takes the acceptable rate, the unacceptable rate, the reject risk and the accept risk.
@@ -8,6 +9,11 @@ pub fn terms_of(text: Str) -> Terms {
   percents = text.words().map(word => Percent.read(word) else panic("not a percentage"))
   [acceptable, unacceptable, reject_risk, accept_risk] = percents else panic("expected four")
   Terms { acceptable, unacceptable, reject_risk, accept_risk }
+}
+
+// Takes an x for each error and a dot for each clean file.
+pub fn findings(marks: Str) -> List<Finding> {
+  marks.bytes.map(mark => if mark == 'x' { Finding.error } else { Finding.clean })
 }
 
 pub const varied_terms: List<Text> = [

@@ -1,0 +1,61 @@
+import ./helpers { findings, model_boundary, terms_of, varied_terms }
+import ./wald { Terms }
+
+// It accepts 0 errors from 36 files and 4 from 128, and rejects 3 errors up to 23 files.
+fn usual_review(results: Str, max_sample: Int = 150) -> Review {
+  review(Plan(terms_of("2% 8% 5% 10%"), max_sample), findings(results))
+}
+
+expect usual_review("") == Review { checked: 0, errors: 0, outcome: :unfinished(36) }
+expect usual_review("..x..") == Review { checked: 5, errors: 1, outcome: :unfinished(54) }
+expect usual_review(".".repeat(35)).outcome == :unfinished(1)
+
+test "results after a verdict aren't counted" {
+  expect usual_review(".".repeat(36) + "x".repeat(50))
+    == Review { checked: 36, errors: 0, outcome: :accepted }
+  expect usual_review("x.xx" + ".".repeat(200))
+    == Review { checked: 4, errors: 3, outcome: :rejected }
+}
+
+test "the last file of the sample can still decide, and the next can't" {
+  expect usual_review("", 36).outcome == :unfinished(36)
+  expect usual_review("", 35).outcome == :unfinished(none)
+  expect usual_review(".".repeat(36), 36).outcome == :accepted
+  expect usual_review("xxx", 3).outcome == :rejected
+  expect usual_review(".".repeat(36), 35)
+    == Review { checked: 35, errors: 0, outcome: :inconclusive }
+}
+
+// Works from the likelihood ratio, with no table of limits. It's none until the review ends.
+fn model_end(terms: Terms, max_sample: Int, results: [Finding]) -> Review? {
+  for checked in 1..=results.size {
+    errors = results[..checked].count(finding => finding == :error)
+    boundary = model_boundary(terms, checked, errors)
+    if boundary == :accept { return Review { checked, errors, outcome: :accepted } }
+    if boundary == :reject { return Review { checked, errors, outcome: :rejected } }
+    if checked == max_sample { return Review { checked, errors, outcome: :inconclusive } }
+  }
+
+  none
+}
+
+fn model_review(terms: Terms, max_sample: Int, results: [Finding]) -> Review {
+  if model_end(terms, max_sample, results) is some(ended) { return ended }
+  all_clean = model_end(terms, max_sample, results + List.filled(max_sample, Finding.clean))
+    else panic("the sample runs out")
+  Review {
+    checked: results.size,
+    errors: results.count(finding => finding == :error),
+    outcome: :unfinished(
+      if all_clean.outcome is :accepted { all_clean.checked - results.size } else { none }
+    ),
+  }
+}
+
+test "a review agrees with the model" (results: List<Finding>, size: u8) {
+  max_sample = 1 + size % 64
+  for text in varied_terms {
+    terms = terms_of(text)
+    expect review(Plan(terms, max_sample), results) == model_review(terms, max_sample, results)
+  }
+}
