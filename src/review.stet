@@ -73,3 +73,46 @@ fn clean_files_needed(plan: Plan, checked: Int, errors: Int) -> Int? {
 
   none
 }
+
+// The rules below are about what a reviewer is promised, and compare one review with another.
+
+pub proof fn later_results_change_nothing(plan: Plan, results: [Finding], so_far: Size) {
+  require so_far <= results.size
+  claim if review(plan, results[..so_far]).outcome is not :unfinished(_) {
+    review(plan, results) == review(plan, results[..so_far])
+  }
+}
+
+// Whatever the later results are, the batch isn't accepted any sooner than the reviewer was told.
+// If they were told that it can't be accepted, it never is.
+pub proof fn no_fewer_files_will_do(plan: Plan, results: [Finding], so_far: Size) {
+  require so_far <= results.size
+  claim if review(plan, results[..so_far]).outcome is :unfinished(clean_needed)
+      and review(plan, results).outcome is :accepted {
+    clean_needed is some(needed) and review(plan, results).checked >= so_far + needed
+  }
+}
+
+pub proof fn the_clean_files_will_do(plan: Plan, results: [Finding], so_far: Size, needed: Size) {
+  require so_far + needed == results.size
+  require every at in so_far..results.size { results[at] == :clean }
+  claim if review(plan, results[..so_far]).outcome == :unfinished(needed) {
+    review(plan, results).outcome is :accepted
+  }
+}
+
+// `worse` has every error that `better` has, and may have more.
+pub proof fn an_error_never_helps(plan: Plan, better: [Finding], worse: [Finding]) {
+  require better.size == worse.size
+  require every at in 0..better.size {
+    if better[at] == :error { worse[at] == :error }
+  }
+
+  claim if review(plan, worse).outcome is :accepted { review(plan, better).outcome is :accepted }
+  claim if review(plan, better).outcome is :rejected { review(plan, worse).outcome is :rejected }
+}
+
+pub proof fn a_verdict_takes_evidence(plan: Plan, results: [Finding]) {
+  claim if review(plan, results).outcome is :rejected { results.has(:error) }
+  claim if review(plan, results).outcome is :accepted { results.size > 0 }
+}
