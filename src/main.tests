@@ -1,5 +1,5 @@
 // These tests run the real main on a simulated machine.
-import server/scenarios { CommandResult, run_command }
+import server/scenarios { CommandResult, run_command, write_file }
 
 const usual_plan =
   "--acceptable 2% --unacceptable 8% --reject-risk 5% --accept-risk 10%" + " --max-sample 150"
@@ -35,5 +35,60 @@ test "terms that make no plan are refused" with scenarios {
       "--acceptable 0.5",
       "--acceptable must be above 0% and below 100%, with a % sign and at most 6 decimals",
     )
+  })
+}
+
+// Returns the report's first section.
+fn verdict_of(options: Str, input: Str = "") -> Text {
+  run = run_command("{usual_plan} {options}", input: input)
+  expect run.exit_code == 0 and run.stderr == ""
+  run.stdout.cut_text("\n\n").0
+}
+
+test "each outcome is put in words" with scenarios {
+  with_tool(() => {
+    expect verdict_of("")
+      == "No verdict yet: 0 errors in 0 files\n  36 more clean files would accept the batch, at file 36."
+    expect verdict_of("--results {".".repeat(35)}")
+      == "No verdict yet: 0 errors in 35 files\n  1 more clean file would accept the batch, at file 36."
+    expect verdict_of("--results ..x --max-sample 58") == """
+      No verdict yet: 1 error in 3 files
+        The batch can't be accepted within the maximum sample of 58 files, even if the rest are clean.
+      """
+    expect verdict_of("--results {".".repeat(36)}xxxxxx") == """
+      Stop and accept: 0 errors in 36 files
+        File 36 reached the accept limit of 0.
+        6 later results are not counted.
+      """
+    expect verdict_of("--results x.xx")
+      == "Stop and reject: 3 errors in 4 files\n  File 4 reached the reject limit of 3."
+    expect verdict_of("--results x.xx --max-sample 3") == """
+      Stop with no verdict: 2 errors in 3 files
+        The maximum sample was used up before either boundary was reached.
+        1 later result is not counted.
+      """
+  })
+}
+
+test "results come from options, a file or standard input" with scenarios {
+  with_tool(() => {
+    expected = verdict_of("--results ..x.")
+    write_file("log", "ok\nok\nerror\nok\n")
+    expect verdict_of("--results ok,ok --results error,ok") == expected
+    expect verdict_of("--results-file log") == expected
+    expect verdict_of("--results-file -", input: ".. x.") == expected
+    expect_refusal("--results . --results-file log", "give --results or --results-file, not both")
+  })
+}
+
+test "results that can't be read give no verdict" with scenarios {
+  with_tool(() => {
+    expect run_command("{usual_plan} --results-file log")
+      == CommandResult { exit_code: 2, stderr: "when-to-stop: \"log\": no such file or folder\n" }
+    expect run_command("{usual_plan} --results-file -", input: "ok\nmaybe\n") == CommandResult {
+      exit_code: 2,
+      stderr: "when-to-stop: line 2: maybe isn't a result. "
+        + "Write ok or . for a clean file, and error or x for an error\n",
+    }
   })
 }

@@ -1,7 +1,18 @@
 // The report that the command prints.
 import ./plan { Plan, stretches }
+import ./review { Review }
+import ./wording { explanation, files_text, headline }
 
-pub fn report(plan: Plan) -> Text { [plan_section(plan), limits_section(plan)].join("\n") }
+// `given` is the number of results, including any that came after the review ended.
+pub fn report(plan: Plan, review: Review, given: Int) -> Text {
+  [verdict_section(plan, review, given), plan_section(plan), limits_section(plan)].join("\n")
+}
+
+fn verdict_section(plan: Plan, review: Review, given: Int) -> Text {
+  var text = "{headline(review)}\n"
+  for sentence in explanation(plan, review, given) { text.add("  {sentence}\n") }
+  text
+}
 
 fn plan_section(plan: Plan) -> Text {
   terms = plan.terms
@@ -9,7 +20,7 @@ fn plan_section(plan: Plan) -> Text {
     The plan
       Acceptable error rate:    {terms.acceptable}, with a {terms.reject_risk} risk of rejecting
       Unacceptable error rate:  {terms.unacceptable}, with a {terms.accept_risk} risk of accepting
-      Maximum sample:           {plan.max_sample().with_noun("file", "files")}
+      Maximum sample:           {files_text(plan.max_sample())}
 
     """
 }
@@ -20,7 +31,12 @@ fn limits_section(plan: Plan) -> Text {
     stretches(plan.max_sample(), files => (plan.limit(:accept, files), plan.limit(:reject, files)))
   for stretch in limits {
     (first, last, (accept, reject)) = (stretch.first, stretch.last, stretch.value)
-    files = if first == last { "{first}" } else { "{first} to {last}" }
+    files = if first == last {
+      first.with_commas()
+    } else {
+      "{first.with_commas()} to {last.with_commas()}"
+    }
+
     rows.push([files, limit_text(accept), limit_text(reject)])
   }
 
@@ -28,7 +44,7 @@ fn limits_section(plan: Plan) -> Text {
 }
 
 fn limit_text(limit: Int?) -> Text {
-  if limit is some(errors) { "{errors}" } else { "-" }
+  if limit is some(errors) { errors.with_commas() } else { "-" }
 }
 
 // Lays out an indented table, with each cell at the right of its column.
