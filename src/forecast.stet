@@ -1,0 +1,89 @@
+// How a plan performs on batches with a given true error rate. The chances come from stepping
+// through the counts that a review can reach, and not from Wald's approximations, which ignore both
+// the maximum sample and that a count usually overshoots a line.
+import ./plan { Plan }
+
+pub data Forecast {
+  rate: F64,
+  accepted: F64,  // The chance of each outcome.
+  rejected: F64,
+  inconclusive: F64,
+  mean_files: F64,
+  usual_files: Int,  // At least 9 reviews in 10 end within this many files.
+}
+
+// The chance that a review runs past `usual_files`, with a little over for rounding, so that a
+// chance of exactly 1 in 10 counts.
+const unusual = 0.1 + 1e-12
+
+// A count that's less likely than this is no longer followed. Each file adds just one count, so
+// even a billion files lose far less than a float's rounding does. It ends the stepping once all
+// reviews are as good as over, however large the maximum sample is.
+const negligible = 1e-30
+
+// The reviews that are still going. `chances[errors]` is the chance of having got this far with
+// that many errors. Entries below `fewest` are spent.
+type Going { chances: List<F64> = [1.0], fewest: Int = 0 }
+
+fn Going.is_empty(self) -> Bool { @fewest == @chances.size }
+
+// Checks one more file.
+fn Going.step(edit self, rate: F64) {
+  var from_below = 0.0
+  for edit chance in @chances[@fewest..] {
+    stays = chance * (1.0 - rate) + from_below
+    from_below = chance * rate
+    chance = stays
+  }
+
+  @chances.push(from_below)
+}
+
+// Ends the reviews with `limit` errors or fewer, and returns their chance.
+fn Going.end_at_or_below(edit self, limit: Int) -> F64 {
+  var ended = 0.0
+  while not @is_empty() and @fewest <= limit {
+    ended += @chances[@fewest]
+    @fewest += 1
+  }
+
+  ended
+}
+
+// Ends the reviews with `limit` errors or more, and returns their chance.
+fn Going.end_at_or_above(edit self, limit: Int) -> F64 {
+  var ended = 0.0
+  while not @is_empty() and @chances.size > limit {
+    ended += @chances.pop() else panic("it isn't empty")
+  }
+
+  ended
+}
+
+fn Going.drop_negligible(edit self) {
+  while not @is_empty() and @chances[@fewest] < negligible { @fewest += 1 }
+  while not @is_empty() and @chances[@chances.size - 1] < negligible { _ = @chances.pop() }
+}
+
+fn Going.total(self) -> F64 { @chances[@fewest..].sum() }
+
+pub fn forecast(plan: Plan, rate: F64) -> Forecast {
+  require 0.0 <= rate <= 1.0
+
+  var going = Going {}, accepted = 0.0, rejected = 0.0, mean_files = 0.0, usual_files = 0
+  for files in 1..=plan.max_sample() {
+    if going.is_empty() { break }
+
+    // The mean is the sum of the chances that each file has to be checked.
+    chance_needed = going.total()
+    mean_files += chance_needed
+    if chance_needed > unusual { usual_files = files }
+
+    going.step(rate)
+    accepted += going.end_at_or_below(plan.limits[files].accept)
+    rejected += going.end_at_or_above(plan.limits[files].reject)
+    going.drop_negligible()
+  }
+
+  Forecast { rate, accepted, rejected, inconclusive: going.total(), mean_files, usual_files }
+}
