@@ -11,11 +11,11 @@ test "the limits are printed a row for each change" with scenarios {
     expect run_command("{usual_plan} --max-sample 47").stdout.ends_with("""
       Limits on the errors found (- means not yet possible)
         Files checked  Accept at or below  Reject at or above
-               1 to 2                   -                   -
-              3 to 23                   -                   3
-             24 to 35                   -                   4
-             36 to 46                   0                   4
-                   47                   0                   5
+        1 to 2                          -                   -
+        3 to 23                         -                   3
+        24 to 35                        -                   4
+        36 to 46                        0                   4
+        47                              0                   5
 
       """)
   })
@@ -90,5 +90,26 @@ test "results that can't be read give no verdict" with scenarios {
       stderr: "when-to-stop: line 2: maybe isn't a result. "
         + "Write ok or . for a clean file, and error or x for an error\n",
     }
+  })
+}
+
+// The first and last rows were also worked out in exact fractions, by a separate program.
+test "the report says what to expect, and warns of a short sample" with scenarios {
+  with_tool(() => {
+    expect run_command(usual_plan).stdout.contains("""
+      The plan
+        Acceptable error rate:    2% (risk of rejecting: 5%)
+        Unacceptable error rate:  8% (risk of accepting: 10%)
+        Maximum sample:           150 files
+
+      What to expect of a whole review
+        True error rate    Accept  Reject  No verdict  Average files  9 in 10 end by
+        acceptable, 2%      92.2%    3.0%        4.8%           60.0             105
+        borderline, 4.36%   49.2%   34.0%       16.8%           77.2             150
+        unacceptable, 8%     9.4%   86.7%        3.8%           52.5             108
+
+      Limits
+      """)
+    expect run_command("{usual_plan} --max-sample 100").stdout.contains("\n  Warning: Many reviews")
   })
 }

@@ -1,11 +1,17 @@
 // The report that the command prints.
+import ./outlook { Outlook, borderline_rate, chance_text }
 import ./plan { Plan, stretches }
 import ./review { Review }
 import ./wording { explanation, files_text, headline }
 
 // `given` is the number of results, including any that came after the review ended.
 pub fn report(plan: Plan, review: Review, given: Int) -> Text {
-  [verdict_section(plan, review, given), plan_section(plan), limits_section(plan)].join("\n")
+  [
+    verdict_section(plan, review, given),
+    plan_section(plan),
+    outlook_section(plan),
+    limits_section(plan),
+  ].join("\n")
 }
 
 fn verdict_section(plan: Plan, review: Review, given: Int) -> Text {
@@ -18,11 +24,38 @@ fn plan_section(plan: Plan) -> Text {
   terms = plan.terms
   """
     The plan
-      Acceptable error rate:    {terms.acceptable}, with a {terms.reject_risk} risk of rejecting
-      Unacceptable error rate:  {terms.unacceptable}, with a {terms.accept_risk} risk of accepting
+      Acceptable error rate:    {terms.acceptable} (risk of rejecting: {terms.reject_risk})
+      Unacceptable error rate:  {terms.unacceptable} (risk of accepting: {terms.accept_risk})
       Maximum sample:           {files_text(plan.max_sample())}
 
     """
+}
+
+fn outlook_section(plan: Plan) -> Text {
+  terms = plan.terms
+  outlook = Outlook(plan)
+  var rows: List<List<Text>> = [
+    ["True error rate", "Accept", "Reject", "No verdict", "Average files", "9 in 10 end by"],
+  ]
+  batches = [
+    ("acceptable, {terms.acceptable}", outlook.acceptable),
+    ("borderline, {borderline_rate(plan)}", outlook.borderline),
+    ("unacceptable, {terms.unacceptable}", outlook.unacceptable),
+  ]
+  for (name, forecast) in batches {
+    rows.push([
+      name,
+      chance_text(terms, forecast.accepted),
+      chance_text(terms, forecast.rejected),
+      chance_text(terms, forecast.inconclusive),
+      forecast.mean_files.to_fixed(1).with_commas(),
+      forecast.usual_files.with_commas(),
+    ])
+  }
+
+  var text = "What to expect of a whole review\n{columns(rows)}"
+  for warning in outlook.warnings(terms) { text.add("  Warning: {warning}\n") }
+  text
 }
 
 fn limits_section(plan: Plan) -> Text {
@@ -47,7 +80,8 @@ fn limit_text(limit: Int?) -> Text {
   if limit is some(errors) { errors.with_commas() } else { "-" }
 }
 
-// Lays out an indented table, with each cell at the right of its column.
+// Lays out an indented table, with the first column's cells at the left and the others' at the
+// right.
 fn columns(rows: [List<Text>]) -> Text {
   var widths = List.filled(rows[0].size, 0)
   for row in rows {
@@ -56,7 +90,11 @@ fn columns(rows: [List<Text>]) -> Text {
 
   var text = ""
   for row in rows {
-    for column, cell in row { text.add("  {cell.pad_start(widths[column])}") }
+    for column, cell in row {
+      text.add("  ")
+      text.add(if column == 0 { cell.pad_end(widths[0]) } else { cell.pad_start(widths[column]) })
+    }
+
     text.add("\n")
   }
 
