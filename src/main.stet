@@ -1,10 +1,10 @@
 import cli
 import io
+import ./assessment { Assessment }
 import ./percent { Percent, whole }
 import ./plan { MaxSample, Plan }
 import ./report { report }
 import ./results { read_results }
-import ./review { review }
 import ./wald { Terms }
 
 // Says when a file-by-file review can stop, by Wald's sequential test.
@@ -49,8 +49,7 @@ fn main() -> u8 {
     return io.report(2, "when-to-stop: {e}")
   }
 
-  plan = Plan(options.terms(), options.max_sample)
-  text = report(plan, review(plan, results), results.size)
-  io.write_stdout(text) catch e { return io.report(1, "when-to-stop: {e}") }
+  assessment = Assessment(Plan(options.terms(), options.max_sample), results)
+  io.write_stdout(report(assessment)) catch e { return io.report(1, "when-to-stop: {e}") }
   0
 }

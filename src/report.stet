@@ -1,22 +1,20 @@
 // The report that the command prints.
+import ./assessment { Assessment }
 import ./outlook { Outlook, borderline_rate, chance_text }
 import ./plan { Plan, stretches }
-import ./review { Review }
-import ./wording { explanation, files_text, headline }
 
-// `given` is the number of results, including any that came after the review ended.
-pub fn report(plan: Plan, review: Review, given: Int) -> Text {
+pub fn report(assessment: Assessment) -> Text {
   [
-    verdict_section(plan, review, given),
-    plan_section(plan),
-    outlook_section(plan),
-    limits_section(plan),
+    verdict_section(assessment),
+    plan_section(assessment.plan),
+    outlook_section(assessment.plan, assessment.outlook),
+    limits_section(assessment.plan),
   ].join("\n")
 }
 
-fn verdict_section(plan: Plan, review: Review, given: Int) -> Text {
-  var text = "{headline(review)}\n"
-  for sentence in explanation(plan, review, given) { text.add("  {sentence}\n") }
+fn verdict_section(assessment: Assessment) -> Text {
+  var text = "{assessment.headline()}\n"
+  for sentence in assessment.explanation() { text.add("  {sentence}\n") }
   text
 }
 
@@ -26,14 +24,13 @@ fn plan_section(plan: Plan) -> Text {
     The plan
       Acceptable error rate:    {terms.acceptable} (risk of rejecting: {terms.reject_risk})
       Unacceptable error rate:  {terms.unacceptable} (risk of accepting: {terms.accept_risk})
-      Maximum sample:           {files_text(plan.max_sample())}
+      Maximum sample:           {plan.max_sample().with_noun("file")}
 
     """
 }
 
-fn outlook_section(plan: Plan) -> Text {
+fn outlook_section(plan: Plan, outlook: Outlook) -> Text {
   terms = plan.terms
-  outlook = Outlook(plan)
   var rows: List<List<Text>> = [
     ["True error rate", "Accept", "Reject", "No verdict", "Average files", "9 in 10 end by"],
   ]

@@ -1,0 +1,46 @@
+// All that's known about one batch, worked out once, so that every output tells the same story.
+import ./outlook { Outlook }
+import ./plan { Plan }
+import ./review { Finding, Review, review }
+
+pub type Assessment {
+  pub readonly plan: Plan,
+  pub readonly results: List<Finding>,  // This includes any that came after the review ended.
+  pub readonly review: Review,
+  pub readonly outlook: Outlook,
+}
+  claim @review == review(@plan, @results)
+
+pub fn Assessment.new(take plan: Plan, take results: List<Finding>) -> Assessment {
+  Assessment { review: review(plan, results), outlook: Outlook(plan), plan, results }
+}
+
+pub fn Assessment.headline(self) -> Text {
+  tally = "{@review.errors.with_noun("error")} in {@review.checked.with_noun("file")}"
+  match @review.outcome {
+    :accepted => "Stop and accept: {tally}"
+    :rejected => "Stop and reject: {tally}"
+    :inconclusive => "Stop with no verdict: {tally}"
+    :unfinished(_) => "No verdict yet: {tally}"
+  }
+}
+
+pub fn Assessment.explanation(self) -> List<Text> {
+  later = @results.size - @review.checked
+  if later == 0 { return [@reason()] }
+  [@reason(), "{later.with_noun("later result is", "later results are")} not counted."]
+}
+
+fn Assessment.reason(self) -> Text {
+  limits = @plan.limits[@review.checked]
+  last_file = @review.checked.with_commas()
+  match @review.outcome {
+    :accepted => "File {last_file} reached the accept limit of {limits.accept.with_commas()}."
+    :rejected => "File {last_file} reached the reject limit of {limits.reject.with_commas()}."
+    :inconclusive => "The maximum sample was used up before either boundary was reached."
+    :unfinished(some(needed)) => "{needed.with_noun("more clean file")} would accept the batch, "
+      + "at file {(@review.checked + needed).with_commas()}."
+    :unfinished(none) => "The batch can't be accepted within the maximum sample of "
+      + "{@plan.max_sample().with_noun("file")}, even if the rest are clean."
+  }
+}
