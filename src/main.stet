@@ -1,6 +1,7 @@
 import cli
 import io
 import ./assessment { Assessment }
+import ./chart { chart }
 import ./percent { Percent, whole }
 import ./plan { MaxSample, Plan }
 import ./report { report }
@@ -16,6 +17,7 @@ data Options {
   max_sample: MaxSample,          // the most files to check
   results: List<Text>,            // the results so far: . or ok if clean, x or error if not
   results_file: cli.FileOrDash?,  // read the results from a file, or - for standard input
+  svg: cli.FileOrDash?,           // save the chart, or with - print it in place of the report
 }
   where acceptable.parts < unacceptable.parts, "--acceptable must be below --unacceptable",
     reject_risk.parts + accept_risk.parts < whole, "the two risks must add up to under 100%",
@@ -43,13 +45,33 @@ fn Options.results_text(self) -> Text {
   io.reader_or_stdin(file.path()).read_all().utf8_lossy()
 }
 
+fn Options.would_overwrite_results(self) -> Bool {
+  input = @results_file?.file() else return false
+  output = @svg?.file() else return false
+  io.is_same_file(input.path(), output.path())
+}
+
+fn write_output(assessment: Assessment, svg: cli.FileOrDash?) {
+  if svg is some(target) {
+    io.save_or_print(target.path(), add => add(chart(assessment)))
+    if target.file() is none { return }
+  }
+
+  io.write_stdout(report(assessment))
+}
+
 fn main() -> u8 {
   options = cli.read<Options>("when-to-stop") catch e { return cli.report(e) }
+  is_unsafe = options.would_overwrite_results() catch e { return io.report(2, "when-to-stop: {e}") }
+  if is_unsafe {
+    return cli.report(cli.invalid("when-to-stop", "--svg would overwrite the results"))
+  }
+
   results = read_results(options.results_text()) catch e {
     return io.report(2, "when-to-stop: {e}")
   }
 
   assessment = Assessment(Plan(options.terms(), options.max_sample), results)
-  io.write_stdout(report(assessment)) catch e { return io.report(1, "when-to-stop: {e}") }
+  write_output(assessment, options.svg) catch e { return io.report(1, "when-to-stop: {e}") }
   0
 }

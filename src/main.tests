@@ -1,5 +1,5 @@
 // These tests run the real main on a simulated machine.
-import server/scenarios { CommandResult, run_command, write_file }
+import server/scenarios { CommandResult, read_file, run_command, write_file }
 
 const usual_plan =
   "--acceptable 2% --unacceptable 8% --reject-risk 5% --accept-risk 10%" + " --max-sample 150"
@@ -111,5 +111,23 @@ test "the report says what to expect, and warns of a short sample" with scenario
       Limits
       """)
     expect run_command("{usual_plan} --max-sample 100").stdout.contains("\n  Warning: Many reviews")
+  })
+}
+
+test "the chart is saved beside the report, or printed in its place" with scenarios {
+  with_tool(() => {
+    expect run_command("{usual_plan} --svg chart.svg") == run_command(usual_plan)
+    printed = run_command("{usual_plan} --svg -").stdout
+    expect printed.starts_with("<svg ") and printed.ends_with("</svg>\n")
+    expect read_file("chart.svg") == printed
+    expect run_command("{usual_plan} --svg nowhere/chart.svg").exit_code == 1
+  })
+}
+
+test "the chart is never saved over the results" with scenarios {
+  with_tool(() => {
+    write_file("log", "..x")
+    expect_refusal("--results-file log --svg ./log", "--svg would overwrite the results")
+    expect read_file("log") == "..x"
   })
 }

@@ -58,6 +58,11 @@ pub fn Plan.limit(self, boundary: Boundary, files: Int) -> Int? {
 // The numbers of files from `first` to `last`, which all have the same value.
 pub data Stretch<T> { first: Int, last: Int, value: T }
 
+pub fn Stretch.files_text(self, to: Str) -> Text {
+  if @first == @last { return @first.with_commas() }
+  "{@first.with_commas()}{to}{@last.with_commas()}"
+}
+
 // Splits the numbers of files from 1 to `last` wherever their value changes.
 pub fn stretches<T: Equal + Copy>(last: Int, value_at: fn(Int) -> T) -> List<Stretch<T>> {
   var found = List<Stretch<T>>()

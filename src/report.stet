@@ -60,14 +60,8 @@ fn limits_section(plan: Plan) -> Text {
   limits =
     stretches(plan.max_sample(), files => (plan.limit(:accept, files), plan.limit(:reject, files)))
   for stretch in limits {
-    (first, last, (accept, reject)) = (stretch.first, stretch.last, stretch.value)
-    files = if first == last {
-      first.with_commas()
-    } else {
-      "{first.with_commas()} to {last.with_commas()}"
-    }
-
-    rows.push([files, limit_text(accept), limit_text(reject)])
+    (accept, reject) = stretch.value
+    rows.push([stretch.files_text(" to "), limit_text(accept), limit_text(reject)])
   }
 
   "Limits on the errors found (- means not yet possible)\n{columns(rows)}"

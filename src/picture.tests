@@ -1,0 +1,85 @@
+// Reads values back from a panel of the finished SVG, as a person would: by its labeled grid.
+
+// A pixel position and the value that its label gives.
+type Tick { pixel: F64, value: F64 }
+
+pub type Panel { source: Text, across: List<Tick>, up: List<Tick> }
+
+fn between(text: Str, start: Str, end: Str) -> Text {
+  rest = text.cut_text(start).1 else panic("{start} is missing")
+  rest.cut_text(end).0
+}
+
+pub fn number(text: Str) -> F64 {
+  text.replace(",", "").trim_suffix("%").to_float() else panic("{text} isn't a number")
+}
+
+fn pixels_of(element: Str) -> List<(F64, F64)> {
+  if element.starts_with("<circle") {
+    return [(number(between(element, "cx=\"", "\"")), number(between(element, "cy=\"", "\"")))]
+  }
+
+  between(element, "points=\"", "\"").words().map(pair => {
+    (x, some(y)) = pair.cut(',') else panic("a point has two numbers")
+    (number(x), number(y))
+  })
+}
+
+pub fn Panel.new(svg: Str, id: Str) -> Panel {
+  group = between(svg, "<g id=\"{id}\">", "<g id=")
+  source = group.replace(between(group, "<g class=\"legend\">", "</g>"), "")
+  var across = List<Tick>(), up = List<Tick>(), grid = (0.0, 0.0)
+  for element in source.lines() {
+    if element.contains("class=\"grid\"") { grid = pixels_of(element)[0] }
+    if element.contains("class=\"tick ") {
+      value = number(between(element, ">", "<"))
+      if element.contains("across") {
+        across.push(Tick { pixel: grid.0, value })
+      } else {
+        up.push(Tick { pixel: grid.1, value })
+      }
+    }
+  }
+
+  Panel { source, across, up }
+}
+
+fn value_at(ticks: [Tick], pixel: F64) -> F64 {
+  (first, last) = (ticks[0], ticks[ticks.size - 1])
+  first.value + (last.value - first.value) * (pixel - first.pixel) / (last.pixel - first.pixel)
+}
+
+// Returns the points of each line or dot that has this class.
+pub fn Panel.shapes(self, class: Str) -> List<List<(F64, F64)>> {
+  @source.lines().filter(element => element.contains("class=\"{class}\"")).map(element => {
+    pixels_of(element).map(((x, y)) => (value_at(@across, x), value_at(@up, y)))
+  })
+}
+
+// The same, for shapes whose points have to be at whole numbers.
+pub fn Panel.counts(self, class: Str) -> List<List<(Int, Int)>> {
+  @shapes(class).map(points => points.map(((x, y)) => (whole_number(x), whole_number(y))))
+}
+
+fn whole_number(value: F64) -> Int {
+  expect value.is_near(value.round(), 0.002)
+  value.round().to_int() else panic("it's finite")
+}
+
+// Returns none if the line doesn't pass over `across`.
+pub fn height_at(points: [(F64, F64)], across: F64) -> F64? {
+  for index in 1..points.size {
+    ((x0, y0), (x1, y1)) = (points[index - 1], points[index])
+    if x0 < x1 and x0 - 0.002 <= across <= x1 + 0.002 {
+      return y0 + (y1 - y0) * (across - x0) / (x1 - x0)
+    }
+  }
+
+  none
+}
+
+// Returns the count at the plot's right edge, where the level grid lines end.
+pub fn Panel.last_count(self) -> Int {
+  grid = @shapes("grid")
+  whole_number(grid[grid.size - 1][1].0)
+}

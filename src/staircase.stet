@@ -1,0 +1,150 @@
+// The main panel: the errors found, as a staircase between Wald's two lines.
+import markup
+import ./assessment { Assessment }
+import ./drawing { Area, Axis, Plot, Point, dot, label, line, region, text_width }
+import ./plan { Plan, stretches }
+import ./review { Finding, Outcome, Review }
+import ./wald { Boundary, Line }
+
+pub fn staircase_panel(assessment: Assessment, area: Area) -> Html {
+  plan = assessment.plan
+  review = assessment.review
+  shown = files_shown(assessment)
+  most_errors = F64(plan.limits[shown].reject)
+
+  // The margin below zero leaves room to label the first accept limit.
+  plot = Plot {
+    area,
+    across: Axis.counting(F64(shown), 12),
+    up: Axis { ..Axis.counting(most_errors * 1.08, 10), low: most_errors * -0.08 },
+  }
+
+  maximum = plan.max_sample().with_commas()
+  caption = if shown == plan.max_sample() {
+    "Files checked, up to the maximum of {maximum}"
+  } else {
+    "Files checked: the first {shown.with_commas()} of at most {maximum}"
+  }
+
+  var key: List<(Str, Str)> = [
+    ("steps", "Errors so far"),
+    ("boundary accept", "Accept line"),
+    ("boundary reject", "Reject line"),
+    ("limit", "Whole-number limit, and the files that it holds for"),
+  ]
+  if review.outcome is :unfinished(some(_)) { key.push(("ahead", "Shortest way to accept")) }
+
+  layers = [
+    zone(plot, :accept, plan.line(:accept)),
+    zone(plot, :reject, plan.line(:reject)),
+    plot.frame("Errors found, file by file", caption),
+    plot.legend(key),
+    limit_marks(plot, plan, :accept, shown),
+    limit_marks(plot, plan, :reject, shown),
+    way_ahead(plot, review),
+    steps(plot, assessment.results[..review.checked], review),
+  ]
+  "<g id=\"staircase\">\n{layers}</g>\n"
+}
+
+// A maximum far beyond where reviews end would squeeze everything into one corner, so the panel
+// then stops a little after this review and most others.
+fn files_shown(assessment: Assessment) -> Int {
+  review = assessment.review
+  ahead = if review.outcome is :unfinished(some(needed)) { needed } else { 0 }
+  of_interest = max(max(review.checked + ahead, assessment.outlook.borderline.usual_files), 10)
+  max_sample = assessment.plan.max_sample()
+  if max_sample <= 2 * of_interest { max_sample } else { of_interest + of_interest / 4 }
+}
+
+// Draws the part of a boundary that's inside the plot, and shades what's beyond it.
+fn zone(plot: Plot, boundary: Boundary, edge: Line) -> Html {
+  first = max((plot.up.low - edge.intercept) / edge.slope, 0.0)
+  last = min((plot.up.high - edge.intercept) / edge.slope, plot.across.high)
+  if first >= last { return "" }
+
+  ends = [plot.point(first, edge.at(first)), plot.point(last, edge.at(last))]
+  beyond = match boundary {
+    :accept => plot.up.low
+    :reject => plot.up.high
+  }
+
+  corners = [ends[0], ends[1], plot.point(last, beyond), plot.point(first, beyond)]
+  shapes = [
+    region("zone {boundary.name}", corners),
+    line("boundary {boundary.name}", ends),
+    zone_name(boundary, ends, plot.area),
+  ]
+  "{shapes}"
+}
+
+// The name goes in the zone's far corner, if the line leaves room for it there.
+fn zone_name(boundary: Boundary, ends: [Point; 2], area: Area) -> Html {
+  [start, end] = ends
+  pixels_up = (start.y - end.y) / (end.x - start.x)
+  (corner, depth) = match boundary {
+    :accept => (Point { x: area.right() - 14.0, y: area.bottom() - 14.0 }, area.bottom() - end.y)
+    :reject => (Point { x: area.left + 14.0, y: area.top + 28.0 }, start.y - area.top)
+  }
+
+  if depth - 130.0 * pixels_up < 70.0 { return "" }
+  label("zone-name {boundary.name}", corner, boundary.name.upper_ascii())
+}
+
+// Draws each limit as a level mark over the files that it holds for.
+fn limit_marks(plot: Plot, plan: Plan, boundary: Boundary, shown: Int) -> Html {
+  var shapes = List<Html>()
+  for stretch in stretches(shown, files => plan.limit(boundary, files)) {
+    errors = stretch.value else continue
+    start = plot.point(F64(stretch.first), F64(errors))
+    end = plot.point(F64(stretch.last), F64(errors))
+    shapes.push(line("limit {boundary.name}", [start, end]))
+
+    files = stretch.files_text("–")
+    files_wide = F64(stretch.last - stretch.first + 1)
+    if text_width(files) + 6.0 <= files_wide * plot.area.width / plot.across.high {
+      away = match boundary {
+        :accept => 16.0
+        :reject => -8.0
+      }
+
+      shapes.push(label("span {boundary.name}", start.moved((end.x - start.x) / 2.0, away), files))
+    }
+  }
+
+  "{shapes}"
+}
+
+// Each riser leans across its own file. An upright one would have a corner at a count that the
+// review never had, which could touch a line and suggest a verdict that wasn't given.
+fn steps(plot: Plot, counted: [Finding], review: Review) -> Html {
+  var corners: List<Point> = [plot.point(0.0, 0.0)], errors = 0
+  for before, finding in counted {
+    if finding == :clean { continue }
+    corners.push(plot.point(F64(before), F64(errors)))
+    errors += 1
+    corners.push(plot.point(F64(before + 1), F64(errors)))
+  }
+
+  end = plot.point(F64(review.checked), F64(review.errors))
+  corners.push(end)
+  corners.dedup()
+  "{line("steps", corners)}{dot("end {tone(review.outcome)}", end, 7)}"
+}
+
+fn way_ahead(plot: Plot, review: Review) -> Html {
+  :unfinished(some(needed)) = review.outcome else return ""
+  start = plot.point(F64(review.checked), F64(review.errors))
+  goal = plot.point(F64(review.checked + needed), F64(review.errors))
+  "{line("ahead", [start, goal])}{dot("goal", goal, 6)}"
+}
+
+// Returns the class that gives an outcome its color.
+pub fn tone(outcome: Outcome) -> Text {
+  match outcome {
+    :accepted => "accept"
+    :rejected => "reject"
+    :inconclusive => "inconclusive"
+    :unfinished(_) => "unfinished"
+  }
+}
