@@ -1,5 +1,7 @@
 // All that's known about one batch, worked out once, so that every output tells the same story.
+import ./forecast { Forecast }
 import ./outlook { Outlook }
+import ./percent { Percent }
 import ./plan { Plan }
 import ./review { Finding, Review, review }
 
@@ -13,6 +15,11 @@ pub type Assessment {
 
 pub fn Assessment.new(take plan: Plan, take results: List<Finding>) -> Assessment {
   Assessment { review: review(plan, results), outlook: Outlook(plan), plan, results }
+}
+
+// Returns the acceptable and unacceptable rates, each with its forecast.
+pub fn Assessment.given_rates(self) -> [(Percent, Forecast); 2] {
+  [(@plan.terms.acceptable, @outlook.acceptable), (@plan.terms.unacceptable, @outlook.unacceptable)]
 }
 
 pub fn Assessment.headline(self) -> Text {

@@ -94,6 +94,12 @@ pub fn Plot.legend(self, entries: [(Str, Str)]) -> Html {
   "<g class=\"legend\">\n{shapes}</g>\n"
 }
 
+// Writes a note that starts at `at`, or as near to that as fits inside the plot.
+pub fn Plot.note(self, class: Str, at: Point, text: Str) -> Html {
+  x = min(at.x, @area.right() - text_width(text) - 6.0)
+  label("note {class}", Point { x, y: at.y }, text)
+}
+
 // Estimates the width of small text. The real width depends on the viewer's fonts.
 pub fn text_width(text: Str) -> F64 { 6.2 * F64(text.char_count()) }
 

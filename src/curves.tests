@@ -1,0 +1,47 @@
+import ./chart { chart }
+import ./helpers { terms_of, varied_terms }
+import ./picture { Panel, height_at }
+import ./plan { Plan }
+
+// Each point of the curve has to be at the height that the forecast for its rate gives.
+fn expect_curve(panel: Panel, class: Str, plan: Plan, height: fn(Forecast) -> F64) {
+  [points] = panel.shapes(class) else panic("expected one curve")
+  expect points.size > 100
+  for (percent, drawn) in points {
+    expect drawn.is_near(height(forecast(plan, percent.clamp(0.0, 100.0) / 100.0)), 0.01)
+  }
+}
+
+test "the curves show the plan's forecasts" {
+  plan = Plan(terms_of(each(varied_terms)), each(1, 60))
+  svg = chart(Assessment(plan, []))
+  acceptance = Panel(svg, "acceptance")
+  expect_curve(acceptance, "curve accept", plan, sample => sample.accepted * 100.0)
+  expect_curve(acceptance, "aside reject", plan, sample => sample.rejected * 100.0)
+  expect_curve(acceptance, "aside inconclusive", plan, sample => sample.inconclusive * 100.0)
+  expect_curve(Panel(svg, "workload"), "curve work", plan, sample => sample.mean_files)
+}
+
+test "the given rates are marked with the report's numbers" {
+  svg = chart(Assessment(Plan(terms_of("2% 8% 5% 10%"), 150), []))
+  for note in ["92.2% at 2%", "9.4% at 8%", "60.0 at 2%", "52.5 at 8%"] {
+    expect svg.contains(">{note}</text>")
+  }
+
+  workload = Panel(svg, "workload")
+  expect workload.shapes("mark work").map(mark => (mark[0].0.round_to(2), mark[0].1.round_to(1)))
+    == [(2.0, 60.0), (8.0, 52.5)]
+  expect height_at(workload.shapes("aside work")[0], 2.0)?.round() == 105.0
+  expect height_at(workload.shapes("ceiling")[0], 2.0)?.round() == 150.0
+}
+
+test "the axis covers both rates, and only rates that can be" (terms: Terms) {
+  axis = rate_axis(terms)
+  expect 0.0 <= axis.low < terms.acceptable.fraction() * 100.0
+  expect terms.unacceptable.fraction() * 100.0 < axis.high <= 100.0
+}
+
+test "the chart carries the report's warnings" {
+  expect chart(Assessment(Plan(terms_of("2% 8% 5% 10%"), 100), []))
+    .contains(">Warning: Many reviews")
+}
