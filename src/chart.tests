@@ -82,8 +82,13 @@ test "the staircase ends at the verdict" {
 
 test "a far-off maximum is left off the chart, but the review never is" {
   expect Panel(chart(usual_batch("")), "staircase").last_count() == 150
-  expect Panel(chart(usual_batch("", 5_000)), "staircase").last_count() < 300
+  expect Panel(chart(usual_batch("", 5_000)), "staircase").last_count() == 72
   long_review = usual_batch((".".repeat(22) + "x").repeat(30), 5_000)
   expect long_review.review.outcome == :unfinished(some(34))
   expect Panel(chart(long_review), "staircase").last_count() >= 724
+}
+
+test "a chart with no boundary in reach says so" {
+  expect chart(usual_batch("", 2)).contains("No results can reach a boundary")
+  expect not chart(usual_batch("", 3)).contains("No results can reach a boundary")
 }

@@ -9,7 +9,7 @@ import ./wald { Boundary, Line }
 pub fn staircase_panel(assessment: Assessment, area: Area) -> Html {
   plan = assessment.plan
   review = assessment.review
-  shown = files_shown(assessment)
+  shown = files_shown(plan, review)
   most_errors = F64(plan.limits[shown].reject)
 
   // The margin below zero leaves room to label the first accept limit.
@@ -34,7 +34,7 @@ pub fn staircase_panel(assessment: Assessment, area: Area) -> Html {
   ]
   if review.outcome is :unfinished(some(_)) { key.push(("ahead", "Shortest way to accept")) }
 
-  layers = [
+  var layers: List<Html> = [
     zone(plot, :accept, plan.line(:accept)),
     zone(plot, :reject, plan.line(:reject)),
     plot.frame("Errors found, file by file", caption),
@@ -44,17 +44,21 @@ pub fn staircase_panel(assessment: Assessment, area: Area) -> Html {
     way_ahead(plot, review),
     steps(plot, assessment.results[..review.checked], review),
   ]
+  if plan.limit(:accept, shown) is none and plan.limit(:reject, shown) is none {
+    middle = plot.point(plot.across.high / 2.0, plot.up.high * 0.9)
+    layers.push(label("caption", middle, "No results can reach a boundary in so few files."))
+  }
+
   "<g id=\"staircase\">\n{layers}</g>\n"
 }
 
-// A maximum far beyond where reviews end would squeeze everything into one corner, so the panel
-// then stops a little after this review and most others.
-fn files_shown(assessment: Assessment) -> Int {
-  review = assessment.review
+// A maximum far beyond the review would squeeze it into one corner, so the panel then stops early.
+// It always takes in the review, its way to acceptance, and the first file that could accept.
+fn files_shown(plan: Plan, review: Review) -> Int {
   ahead = if review.outcome is :unfinished(some(needed)) { needed } else { 0 }
-  of_interest = max(max(review.checked + ahead, assessment.outlook.borderline.usual_files), 10)
-  max_sample = assessment.plan.max_sample()
-  if max_sample <= 2 * of_interest { max_sample } else { of_interest + of_interest / 4 }
+  first_accept = plan.limits.find_where(limits => limits.accept >= 0) else plan.max_sample()
+  of_interest = max(max(review.checked + ahead, first_accept), 10)
+  if plan.max_sample() <= 5 * of_interest { plan.max_sample() } else { 2 * of_interest }
 }
 
 // Draws the part of a boundary that's inside the plot, and shades what's beyond it.
