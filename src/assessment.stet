@@ -35,7 +35,7 @@ pub fn Assessment.headline(self) -> Text {
 pub fn Assessment.explanation(self) -> List<Text> {
   later = @results.size - @review.checked
   if later == 0 { return [@reason()] }
-  [@reason(), "{later.with_noun("later result is", "later results are")} not counted."]
+  [@reason(), "Not counted: {later.with_noun("later result")}."]
 }
 
 fn Assessment.reason(self) -> Text {

@@ -58,14 +58,14 @@ test "each outcome is put in words" with scenarios {
     expect verdict_of("--results {".".repeat(36)}xxxxxx") == """
       Stop and accept: 0 errors in 36 files
         File 36 reached the accept limit of 0.
-        6 later results are not counted.
+        Not counted: 6 later results.
       """
     expect verdict_of("--results x.xx")
       == "Stop and reject: 3 errors in 4 files\n  File 4 reached the reject limit of 3."
     expect verdict_of("--results x.xx --max-sample 3") == """
       Stop with no verdict: 2 errors in 3 files
         The maximum sample was used up before either boundary was reached.
-        1 later result is not counted.
+        Not counted: 1 later result.
       """
   })
 }

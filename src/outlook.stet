@@ -45,14 +45,14 @@ pub fn Outlook.warnings(self, terms: Terms) -> List<Text> {
   if exceeds(@acceptable.rejected, terms.reject_risk) {
     warnings.push(
       "The real risk of rejecting an acceptable batch is "
-        + "{chance_text(terms, @acceptable.rejected)}, above the {terms.reject_risk} asked for."
+        + excess_text(@acceptable.rejected, terms.reject_risk)
     )
   }
 
   if exceeds(@unacceptable.accepted, terms.accept_risk) {
     warnings.push(
       "The real risk of accepting an unacceptable batch is "
-        + "{chance_text(terms, @unacceptable.accepted)}, above the {terms.accept_risk} asked for."
+        + excess_text(@unacceptable.accepted, terms.accept_risk)
     )
   }
 
@@ -65,3 +65,12 @@ pub fn Outlook.warnings(self, terms: Terms) -> List<Text> {
 
 // Some plans meet their risks exactly, and rounding mustn't make those look exceeded.
 fn exceeds(chance: F64, risk: Percent) -> Bool { chance > risk.fraction() * (1.0 + 1e-9) }
+
+// Shows as many places as it takes for the excess to be seen.
+fn excess_text(chance: F64, risk: Percent) -> Text {
+  require exceeds(chance, risk)
+
+  var places = 1
+  while (chance - risk.fraction()) * 100.0 * 10.0.powi(places) < 1.0 { places += 1 }
+  "{(chance * 100.0).to_fixed(places)}%, above the {risk} asked for."
+}

@@ -26,3 +26,8 @@ test "a risk that's above the one asked for is pointed out" {
   expect warnings_for("5% 70% 30% 25%", 10)
     == ["The real risk of accepting an unacceptable batch is 30.0%, above the 25% asked for."]
 }
+
+test "a slight excess isn't rounded away" {
+  expect warnings_for("25.002% 95% 25% 30%", 10)
+    == ["The real risk of rejecting an acceptable batch is 25.002%, above the 25% asked for."]
+}
