@@ -1,0 +1,33 @@
+#!/bin/sh
+# Runs the built program, $PROGRAM, on real files and pipes, and at a size far beyond a real review.
+set -eu
+
+review() {
+  "$PROGRAM" --acceptable 25% --unacceptable 75% --reject-risk 10% --accept-risk 10% "$@"
+}
+
+expect_text() {
+  grep -qF -- "$2" "$1" || { echo "expected '$2' in $1, but got: $(head -n 20 "$1")"; exit 1; }
+}
+
+printf 'ok\nerror\nok\n' | review --max-sample 20 --results-file - --svg chart.svg > report
+expect_text report '1 more clean file would accept the batch, at file 4.'
+expect_text chart.svg '>No verdict yet: 1 error in 3 files</text>'
+
+# A mistake in the results leaves the earlier chart alone.
+cp chart.svg earlier.svg
+code=0
+review --max-sample 20 --results 'ok oops' --svg chart.svg > report 2> message || code=$?
+[ "$code" = 2 ]
+[ ! -s report ]
+expect_text message "oops isn't a result"
+cmp chart.svg earlier.svg
+
+# This plan has a count that's exactly on each line at every other file. The results stay between
+# the lines until the very last file, which lands exactly on one.
+{ yes .x | head -n 499999; echo ..xxx; } > log
+review --max-sample 1000000 --results-file log --svg chart.svg > report
+expect_text report 'Stop and accept: 499,999 errors in 1,000,000 files'
+expect_text report 'Not counted: 3 later results.'
+tail -n 1 report | grep -qE '^ +1,000,000 +499,999 +500,001$'
+tail -n 1 chart.svg | grep -qx '</svg>'
