@@ -19,3 +19,22 @@
 5. Finding an error never helps a batch, and a batch with no errors is never rejected.
 6. The chances and the workload that I'm shown are those of the very plan that I follow, with its
    whole-number limits and its maximum sample.
+
+## Other rules that a user would notice
+
+- A count that's exactly on a line has reached it, even at the last file of the sample.
+- The two risks must add up to under 100%.
+- Results after the verdict or past the maximum aren't drawn, and the report says how many there
+  are. A word that isn't a result is refused wherever it is, even after the verdict.
+- Capitals in results don't matter. 0 and 1 are refused, since either could mean a pass. Repeated
+  `--results` options are joined in order.
+- A review that can no longer be accepted is still unfinished, since it may yet be rejected.
+- The chances and the workload are for a whole review from its first file, whatever the results so
+  far are. A review with no verdict counts as the maximum sample.
+- The borderline rate is the slope of the lines, where reviews take about their longest.
+- There's a warning if a real risk is above the one asked for, which Wald's lines allow, and if over
+  10% of reviews at either given rate would have no verdict.
+- The main panel stops short of a maximum that's far beyond the review, and its caption says so. The
+  printed limits always run to the maximum.
+- The staircase's risers lean across one file, so that it never touches a line without a verdict.
+- `--svg` replaces an existing file, but refuses to replace the one named by `--results-file`.

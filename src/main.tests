@@ -135,3 +135,13 @@ test "the chart is never saved over the results" with scenarios {
     expect read_file("log") == "..x"
   })
 }
+
+const example_results: [u8] = embed "../example/results.txt"
+const example_chart: [u8] = embed "../example/chart.svg"
+
+test "the README's picture is what its example draws" with scenarios {
+  with_tool(() => {
+    write_file("log", example_results)
+    expect run_command("{usual_plan} --results-file log --svg -").stdout.bytes == example_chart
+  })
+}
