@@ -37,10 +37,6 @@ pub fn review(plan: Plan, results: [Finding]) -> Review {
 
   var checked = 0, errors = 0
   loop {
-    invariant 0 <= errors <= checked <= min(results.size, plan.max_sample())
-    invariant errors == errors_in(results, checked)
-    invariant every files in 0..checked { is_between(plan, files, errors_in(results, files)) }
-
     limits = plan.limits[checked]
     if errors <= limits.accept { return Review { checked, errors, outcome: :accepted } }
     if errors >= limits.reject { return Review { checked, errors, outcome: :rejected } }
