@@ -51,7 +51,8 @@ a comment. It exits with 0 whatever the verdict is, 2 for bad input, and 1 if it
 
 The test assumes that files are picked at random from a batch that's much larger than the sample.
 A maximum of a million files usually takes under a second. Rates so close that reviews really run
-that long take from seconds to many minutes.
+that long take from seconds to many minutes. The whole table is held in memory, at 40 to 220 MB for
+each million files.
 
 ## What's proved, and what's tested
 
