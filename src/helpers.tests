@@ -1,5 +1,6 @@
 // Terms for tests, and a slow model of Wald's test that shares no code with the program.
 import big { Nat }
+import random
 import ./percent { Percent }
 import ./review { Finding }
 import ./wald { Boundary, Terms }
@@ -30,6 +31,31 @@ pub const varied_terms: List<Text> = [
   "0.000001% 99.999999% 0.000001% 0.000001%",
 ]
 
+// Reviews by these terms can run to hundreds or thousands of files.
+pub const lengthy_terms: List<Text> = [
+  "0.5% 1% 5% 10%",
+  "0.1% 0.4% 1% 5%",
+  "2% 3% 5% 5%",
+  "1.234567% 2.345678% 3.456789% 4.567891%",
+  "47% 52% 1% 2%",
+  "98% 99% 10% 1%",
+]
+
+// Generated Terms lean toward the extremes. These are ones that a bank might choose, with rates of
+// up to 10% and risks of up to 20%.
+pub fn likely_terms(seed: u64) -> Terms {
+  var rng = random.new(seed)
+  acceptable = 1 + rng.below(50)
+  Terms {
+    acceptable: tenths_of_a_percent(acceptable),
+    unacceptable: tenths_of_a_percent(acceptable + 1 + rng.below(50)),
+    reject_risk: tenths_of_a_percent(1 + rng.below(200)),
+    accept_risk: tenths_of_a_percent(1 + rng.below(200)),
+  }
+}
+
+fn tenths_of_a_percent(tenths: Int) -> Percent { Percent { parts: tenths * (certain / 1000) } }
+
 const certain = 100_000_000
 
 fn number(value: Int) -> Nat { Nat.from_u64(u64(value)) }
@@ -38,13 +64,30 @@ fn likelihood(rate: Percent, files: Int, errors: Int) -> Nat {
   number(rate.parts).pow(errors).mul(number(certain - rate.parts).pow(files - errors))
 }
 
-// Wald accepts if bad / good <= beta / (1 - alpha), and rejects if it's >= (1 - beta) / alpha.
-pub fn model_boundary(terms: Terms, files: Int, errors: Int) -> Boundary? {
+// How likely a count is for a good batch and for a bad one, on the same scale.
+pub data Evidence { terms: Terms, files: Int, errors: Int, good: Nat, bad: Nat }
+
+pub fn Evidence.new(terms: Terms, files: Int, errors: Int) -> Evidence {
   good = likelihood(terms.acceptable, files, errors)
   bad = likelihood(terms.unacceptable, files, errors)
-  alpha = terms.reject_risk.parts
-  beta = terms.accept_risk.parts
-  if bad.mul(number(certain - alpha)).compare(good.mul(number(beta))) <= 0 { return :accept }
-  if bad.mul(number(alpha)).compare(good.mul(number(certain - beta))) >= 0 { return :reject }
+  Evidence { terms, files, errors, good, bad }
+}
+
+// Goes on to a later count, which is far quicker than starting again from the first file.
+pub fn Evidence.move_to(edit self, files: Int, errors: Int) {
+  since = Evidence(@terms, files - @files, errors - @errors)
+  self = Evidence { ..since, files, errors, good: @good.mul(since.good), bad: @bad.mul(since.bad) }
+}
+
+// Wald accepts if bad / good <= beta / (1 - alpha), and rejects if it's >= (1 - beta) / alpha.
+pub fn Evidence.boundary(self) -> Boundary? {
+  alpha = @terms.reject_risk.parts
+  beta = @terms.accept_risk.parts
+  if @bad.mul(number(certain - alpha)).compare(@good.mul(number(beta))) <= 0 { return :accept }
+  if @bad.mul(number(alpha)).compare(@good.mul(number(certain - beta))) >= 0 { return :reject }
   none
+}
+
+pub fn model_boundary(terms: Terms, files: Int, errors: Int) -> Boundary? {
+  Evidence(terms, files, errors).boundary()
 }

@@ -1,4 +1,4 @@
-import ./helpers { model_boundary, terms_of, varied_terms }
+import ./helpers { Evidence, lengthy_terms, likely_terms, model_boundary, terms_of, varied_terms }
 
 test "the limits are those in Montgomery's textbook example" {
   plan = Plan(terms_of("1% 6% 5% 10%"), 46)
@@ -29,3 +29,32 @@ test "the limits are the most errors that accept and the fewest that reject" {
 }
 
 test "any terms give the model's limits" (terms: Terms) { expect_model_limits(terms, 16) }
+
+// Trying every count would be too slow for a long plan. So this follows the count at a limit, and
+// the one just short of it, through every row of the table.
+fn expect_model_edge(terms: Terms, max_sample: Int, boundary: Boundary) {
+  plan = Plan(terms, max_sample)
+  var reached = Evidence(terms, 0, 0), short = Evidence(terms, 0, 0)
+  for files in 0..=max_sample {
+    limit = plan.limit(boundary, files)
+    if limit is some(errors) {
+      reached.move_to(files, errors)
+      expect reached.boundary() == boundary
+    }
+
+    short.move_to(files, match boundary {
+      :accept => (limit else -1) + 1
+      :reject => (limit else (files + 1)) - 1
+    })
+
+    expect short.boundary() != boundary
+  }
+}
+
+test "every row is the model's, for thousands of files" {
+  expect_model_edge(terms_of(each(varied_terms + lengthy_terms)), 5_000, each(Boundary.all))
+}
+
+test "every row of a likely plan is the model's" (seed: u64) {
+  for boundary in Boundary.all { expect_model_edge(likely_terms(seed), 1_000, boundary) }
+}
