@@ -3,8 +3,9 @@
 // The *likelihood ratio* says how much likelier the results are at the unacceptable rate than at
 // the acceptable one. Each error multiplies it by one factor, and each clean file divides it by
 // another. The test accepts when it falls to one threshold, and rejects when it rises to another.
-import big { Nat }
+import ./factored { Factored }
 import ./percent { Parts, Percent, whole }
+import ./proofs/fraction { Fraction, ratio_raised }
 
 pub data Terms {
   acceptable: Percent,
@@ -73,6 +74,15 @@ pub fn Test.line(self, boundary: Boundary) -> Line {
 
 type Power { factor: Factor, exponent: Int }
 
+spec fn Power.value(self) -> Fraction { ratio_raised(@factor.above, @factor.below, @exponent) }
+
+spec fn product_of(powers: [Power]) -> Fraction {
+  claim result.is_positive()
+
+  last = powers.last() else return Fraction.one()
+  product_of(powers[..powers.size - 1]).times(last.value())
+}
+
 // Rounding moves a sum of three logarithms by under 4 epsilons of their sizes. This allows 16.
 const rounding_allowance = 16.0 * F64.epsilon()
 
@@ -92,38 +102,17 @@ fn compare_with_one(powers: [Power]) -> Int {
 // Common primes are canceled first. Some plans land on a boundary at every other file, and
 // multiplying those ties out in full would take longer with each one.
 fn compare_exactly(powers: [Power]) -> Int {
-  var exponents = Map<Int, Int>()
-  for power in powers {
-    for prime in prime_factors(power.factor.above) {
-      exponents.get_or_insert(prime, 0) += power.exponent
-    }
+  claim result == product_of(powers).versus_one()
 
-    for prime in prime_factors(power.factor.below) {
-      exponents.get_or_insert(prime, 0) -= power.exponent
-    }
+  var product = Factored.one()
+  for at, power in powers {
+    invariant product.value().equals(product_of(powers[..at]))
+
+    spec before = product.value()
+    product.multiply(power.factor.above, power.factor.below, power.exponent)
+    proof fraction.keeps_pace(before, product.value(), product_of(powers[..at]), power.value())
   }
 
-  var above = Nat.from_u64(1), below = Nat.from_u64(1)
-  for prime, exponent in exponents {
-    product = Nat.from_u64(u64(prime)).pow(exponent.abs())
-    if exponent > 0 { above = above.mul(product) } else { below = below.mul(product) }
-  }
-
-  above.compare(below)
-}
-
-// Lists each prime as many times as it divides the number.
-fn prime_factors(number: Parts) -> List<Int> {
-  var primes = List<Int>(), rest: Int = number, divisor = 2
-  while divisor * divisor <= rest {
-    if rest % divisor == 0 {
-      primes.push(divisor)
-      rest /= divisor
-    } else {
-      divisor += 1
-    }
-  }
-
-  if rest > 1 { primes.push(rest) }
-  primes
+  proof fraction.equals_compare_alike(product.value(), product_of(powers))
+  product.versus_one()
 }

@@ -1,8 +1,5 @@
+import big { Nat }
 import ./helpers { Evidence, lengthy_terms, model_boundary, terms_of, varied_terms }
-
-expect prime_factors(1).is_empty()
-expect prime_factors(360) == [2, 2, 2, 3, 3, 5]
-expect prime_factors(99_999_989) == [99_999_989]
 
 test "the lines are those in Montgomery's textbook example" {
   wald = Test(terms_of("1% 6% 5% 10%"))
