@@ -1,5 +1,5 @@
 // The whole-number limits that a reviewer works to, for each number of files up to the maximum.
-import ./wald { Boundary, Line, Terms, Test }
+import ./wald { Boundary, Line, Terms, Test, one_more_file }
 
 pub type MaxSample = Int
   where it >= 1, "must be at least 1", it < Size.max_items(), "is more than any computer can hold"
@@ -7,6 +7,20 @@ pub type MaxSample = Int
 // Accept with `accept` errors or fewer, and reject with `reject` or more. A limit that no count can
 // reach yet is just outside the possible counts: -1, or one more than the number of files.
 pub data Limits { accept: Int, reject: Int }
+
+// They accept just the counts that Wald's test accepts, and reject just those that it rejects.
+pub spec fn Limits.are_walds(self, terms: Terms, files: Int) -> Bool {
+  -1 <= @accept <= files and 1 <= @reject <= files + 1 and every errors in 0..=files {
+    (errors <= @accept) == terms.accepts(files, errors)
+      and (errors >= @reject) == terms.rejects(files, errors)
+  }
+}
+
+pub spec fn rounds_safely(terms: Terms, max_sample: Int) -> Bool {
+  every files in 1..=max_sample {
+    every errors in 0..=files { Test(terms).rounds_safely_at(files, errors) }
+  }
+}
 
 pub type Plan {
   pub readonly terms: Terms,
@@ -22,24 +36,54 @@ pub type Plan {
     @limits[files - 1].accept <= @limits[files].accept
       and @limits[files - 1].reject <= @limits[files].reject
   }
+  // Every row is Wald's for the plan's own terms, unless rounding misjudges a count.
+  claim if rounds_safely(@terms, @limits.size - 1) {
+    every files, limits in @limits { limits.are_walds(@terms, files) }
+  }
 
 pub fn Plan.new(terms: Terms, max_sample: MaxSample) -> Plan {
   claim result.max_sample() == max_sample
+  claim result.terms == terms and result.limits.size == max_sample + 1
 
   wald = Test(terms)
   var limits: List<Limits> = [Limits { accept: -1, reject: 1 }]
   limits.reserve(max_sample)  // If memory is going to run out, it's kinder to find out at once.
-  for before in 0..max_sample { limits.push(next_limits(wald, before + 1, limits[before])) }
+  for before in 0..max_sample {
+    invariant if rounds_safely(terms, max_sample) {
+      every files, row in limits { row.are_walds(terms, files) }
+    }
+
+    limits.push(next_limits(wald, before + 1, limits[before]))
+  }
+
   Plan { terms, limits }
 }
 
 // The lines climb by less than one error a file, so each limit either stays or goes up by one.
 fn next_limits(wald: Test, files: Int, previous: Limits) -> Limits {
+  claim if previous.are_walds(wald.terms, files - 1)
+      and every errors in 0..=files { wald.rounds_safely_at(files, errors) } {
+    result.are_walds(wald.terms, files)
+  } by {
+    only_two_counts_are_in_doubt(wald.terms, files, previous)
+  }
+
   can_accept_more = wald.boundary_at(files, previous.accept + 1) == :accept
   still_rejects = wald.boundary_at(files, previous.reject) == :reject
   Limits {
     accept: if can_accept_more { previous.accept + 1 } else { previous.accept },
     reject: if still_rejects { previous.reject } else { previous.reject + 1 },
+  }
+}
+
+proof fn only_two_counts_are_in_doubt(terms: Terms, files: Int, previous: Limits) {
+  require previous.are_walds(terms, files - 1)
+  claim every errors in 0..=files {
+    (errors == previous.accept + 1 or terms.accepts(files, errors) == (errors <= previous.accept))
+      and (errors == previous.reject or terms.rejects(files, errors) == (errors > previous.reject))
+  } by {
+    if errors < files { one_more_file(terms, files - 1, errors) }
+    if errors > 0 { one_more_file(terms, files - 1, errors - 1) }
   }
 }
 

@@ -1,5 +1,5 @@
 // Walks a batch's results between a plan's limits.
-import ./plan { Plan }
+import ./plan { Plan, rounds_safely }
 
 pub type Finding = clean | error
 
@@ -68,6 +68,17 @@ fn clean_files_needed(plan: Plan, checked: Int, errors: Int) -> Int? {
   }
 
   none
+}
+
+// The first rule again, by the terms that the reviewer gave and with no table in between.
+pub proof fn the_verdict_is_walds(plan: Plan, results: [Finding], ended: Review) {
+  require ended == review(plan, results), rounds_safely(plan.terms, plan.max_sample())
+  claim (ended.outcome is :accepted) == plan.terms.accepts(ended.checked, ended.errors)
+  claim (ended.outcome is :rejected) == plan.terms.rejects(ended.checked, ended.errors)
+  claim every files in 0..ended.checked {
+    not plan.terms.accepts(files, errors_in(results, files))
+      and not plan.terms.rejects(files, errors_in(results, files))
+  }
 }
 
 // The rules below are about what a reviewer is promised, and compare one review with another.
