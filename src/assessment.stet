@@ -1,6 +1,6 @@
 // All that's known about one batch, worked out once, so that every output tells the same story.
-import ./forecast { Forecast }
-import ./outlook { Outlook }
+import ./forecast { Forecast, forecast }
+import ./outlook { Outlook, borderline_rate }
 import ./percent { Percent }
 import ./plan { Plan }
 import ./review { Finding, Review, review }
@@ -12,8 +12,14 @@ pub type Assessment {
   pub readonly outlook: Outlook,
 }
   claim @review == review(@plan, @results)
+  // Each forecast is for this very plan, at the rate that it's shown under.
+  claim identical(@outlook.acceptable, forecast(@plan, @plan.terms.acceptable.fraction()))
+  claim identical(@outlook.borderline, forecast(@plan, borderline_rate(@plan).fraction()))
+  claim identical(@outlook.unacceptable, forecast(@plan, @plan.terms.unacceptable.fraction()))
 
 pub fn Assessment.new(take plan: Plan, take results: List<Finding>) -> Assessment {
+  claim result.plan == old plan and result.results == old results
+
   Assessment { review: review(plan, results), outlook: Outlook(plan), plan, results }
 }
 

@@ -69,6 +69,7 @@ fn Going.total(self) -> F64 { @chances[@fewest..].sum() }
 
 pub fn forecast(plan: Plan, rate: F64) -> Forecast {
   require 0.0 <= rate <= 1.0
+  claim identical(result.rate, rate)
 
   var going = Going {}, accepted = 0.0, rejected = 0.0, mean_files = 0.0, usual_files = 0
   for files in 1..=plan.max_sample() {
