@@ -1,25 +1,39 @@
 import ./chart { chart }
-import ./helpers { terms_of, varied_terms }
+import ./helpers { lengthy_terms, terms_of, varied_terms }
 import ./picture { Panel, height_at }
 import ./plan { Plan }
 
 // Each point of the curve has to be at the height that the forecast for its rate gives.
-fn expect_curve(panel: Panel, class: Str, plan: Plan, height: fn(Forecast) -> F64) {
+fn expect_curve(panel: Panel, class: Str, plan: Plan, tolerance: F64, height: fn(Forecast) -> F64) {
   [points] = panel.shapes(class) else panic("expected one curve")
   expect points.size > 100
   for (percent, drawn) in points {
-    expect drawn.is_near(height(forecast(plan, percent.clamp(0.0, 100.0) / 100.0)), 0.01)
+    expect drawn.is_near(height(forecast(plan, percent.clamp(0.0, 100.0) / 100.0)), tolerance)
   }
 }
 
-test "the curves show the plan's forecasts" {
-  plan = Plan(terms_of(each(varied_terms)), each(1, 60))
+fn expect_curves(plan: Plan, files_tolerance: F64) {
   svg = chart(Assessment(plan, []))
   acceptance = Panel(svg, "acceptance")
-  expect_curve(acceptance, "curve accept", plan, sample => sample.accepted * 100.0)
-  expect_curve(acceptance, "aside reject", plan, sample => sample.rejected * 100.0)
-  expect_curve(acceptance, "aside inconclusive", plan, sample => sample.inconclusive * 100.0)
-  expect_curve(Panel(svg, "workload"), "curve work", plan, sample => sample.mean_files)
+  expect_curve(acceptance, "curve accept", plan, 0.01, sample => sample.accepted * 100.0)
+  expect_curve(acceptance, "aside reject", plan, 0.01, sample => sample.rejected * 100.0)
+  expect_curve(acceptance, "aside inconclusive", plan, 0.01, sample => sample.inconclusive * 100.0)
+  expect_curve(
+    Panel(svg, "workload"),
+    "curve work",
+    plan,
+    files_tolerance,
+    sample => sample.mean_files,
+  )
+}
+
+test "the curves show the plan's forecasts" {
+  expect_curves(Plan(terms_of(each(varied_terms)), each(1, 60)), files_tolerance: 0.01)
+}
+
+// The picture is rounded to a thousandth of a pixel, and here a pixel is up to ten files high.
+test "they do for a long plan" {
+  expect_curves(Plan(terms_of(each(lengthy_terms)), 2_000), files_tolerance: 0.05)
 }
 
 test "the given rates are marked with the report's numbers" {

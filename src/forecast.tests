@@ -1,5 +1,5 @@
-import ./helpers { terms_of, varied_terms }
-import ./review { Finding, review }
+import ./helpers { lengthy_terms, likely_terms, terms_of, varied_terms }
+import ./review { Finding, Outcome, review }
 import ./wald { Terms }
 
 fn expect_near(found: Forecast, expected: Forecast) {
@@ -50,6 +50,80 @@ test "a forecast matches the reviews of every possible batch" {
 test "it does for any terms" (terms: Terms, rate: u8) {
   plan = Plan(terms, 7)
   expect_near(forecast(plan, F64(rate) / 255.0), by_enumeration(plan, F64(rate) / 255.0))
+}
+
+// Returns the mean score of reviews that are cut off after `last` files. The program carries
+// chances forward from the first file, so this works back from the last, and drops none.
+fn mean_score(plan: Plan, rate: F64, last: Int, score: fn(Outcome, Int) -> F64) -> F64 {
+  var by_errors = List.filled(last + 2, 0.0)
+  for files in reverse 0..last + 1 {
+    limits = plan.limits[files]
+    for errors in max(limits.accept, 0)..=limits.reject {
+      by_errors[errors] = if errors == limits.accept {
+        score(:accepted, files)
+      } else if errors == limits.reject {
+        score(:rejected, files)
+      } else if files == last {
+        score(:inconclusive, files)
+      } else {
+        (1.0 - rate) * by_errors[errors] + rate * by_errors[errors + 1]
+      }
+    }
+  }
+
+  by_errors[0]
+}
+
+fn chance_of(wanted: Outcome, plan: Plan, rate: F64, last: Int) -> F64 {
+  mean_score(plan, rate, last, (outcome, _) => if outcome == wanted { 1.0 } else { 0.0 })
+}
+
+fn by_working_back(plan: Plan, rate: F64) -> Forecast {
+  size = plan.max_sample()
+  Forecast {
+    rate,
+    accepted: chance_of(:accepted, plan, rate, size),
+    rejected: chance_of(:rejected, plan, rate, size),
+    inconclusive: chance_of(:inconclusive, plan, rate, size),
+    mean_files: mean_score(plan, rate, size, (_, files) => F64(files)),
+    usual_files: List
+      .filled_by(size, files => files)
+      .partition_point(files => chance_of(:inconclusive, plan, rate, files) > 0.1 + 1e-12),
+  }
+}
+
+test "a forecast for thousands of files matches one that's worked backward" {
+  plan = Plan(terms_of(each(varied_terms + lengthy_terms)), each(12, 300, 2_000))
+  given = [plan.terms.acceptable.fraction(), plan.terms.unacceptable.fraction()]
+  rate = each(0.0, given[0], plan.line(:accept).slope, given[1], 1.0)
+  expect_near(forecast(plan, rate), by_working_back(plan, rate))
+}
+
+test "it does for a likely plan at any rate up to 10%" (seed: u64, size: u8, part: u8) {
+  plan = Plan(likely_terms(seed), 200 + 7 * Int(size))
+  rate = 0.1 * F64(part) / 255.0
+  expect_near(forecast(plan, rate), by_working_back(plan, rate))
+}
+
+// A separate program worked these out from the terms alone, by counting paths in exact fractions.
+test "long plans match exact figures" {
+  expect_near(forecast(Plan(terms_of("0.5% 1% 5% 10%"), 3_000), 0.005), Forecast {
+    rate: 0.005,
+    accepted: 0.90275893997687,
+    rejected: 0.03686746268685,
+    inconclusive: 0.06037359733627,
+    mean_files: 1260.6419468378,
+    usual_files: 2_526,
+  })
+
+  expect_near(forecast(Plan(terms_of("47% 52% 1% 2%"), 2_000), 0.49), Forecast {
+    rate: 0.49,
+    accepted: 0.52975234542867,
+    rejected: 0.17681352011225,
+    inconclusive: 0.29343413445908,
+    mean_files: 1277.5749169129,
+    usual_files: 2_000,
+  })
 }
 
 // This plan ends when clean files or errors are two ahead, which is the gambler's ruin.

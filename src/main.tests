@@ -118,6 +118,22 @@ test "the report says what to expect, and warns of a short sample" with scenario
   })
 }
 
+// A separate program worked out all three rows in exact fractions.
+test "the report is right for a plan that takes thousands of files" with scenarios {
+  with_tool(() => {
+    run = run_command("{usual_plan} --acceptable 0.5% --unacceptable 1% --max-sample 3000")
+    expect run.stdout.contains("""
+      What to expect of a whole review
+        True error rate     Accept  Reject  No verdict  Average files  9 in 10 end by
+        acceptable, 0.5%     90.3%    3.7%        6.0%        1,260.6           2,526
+        borderline, 0.722%   46.9%   32.9%       20.2%        1,681.6           3,000
+        unacceptable, 1%      9.5%   83.6%        6.9%        1,266.6           2,648
+
+      Limits
+      """)
+  })
+}
+
 test "the chart is saved beside the report, or printed in its place" with scenarios {
   with_tool(() => {
     expect run_command("{usual_plan} --svg chart.svg") == run_command(usual_plan)
