@@ -1,11 +1,14 @@
-import ./helpers { findings, terms_of, varied_terms }
-import ./picture { Panel, height_at }
+import ./helpers { findings, lengthy_terms, likely_terms, long_results, terms_of, varied_terms }
+import ./picture { Panel }
 import ./plan { Plan }
 import ./report { report }
+import ./review { Finding }
 
 fn usual_batch(results: Str, max_sample: Int = 150) -> Assessment {
   Assessment(Plan(terms_of("2% 8% 5% 10%"), max_sample), findings(results))
 }
+
+fn count_of(word: Str) -> Int? { word.replace(",", "").to_int() }
 
 // Reads the report's table into an accept and a reject limit for each file, from the first.
 fn printed_limits(text: Str) -> List<(Int?, Int?)> {
@@ -14,8 +17,8 @@ fn printed_limits(text: Str) -> List<(Int?, Int?)> {
   for row in rows.lines() {
     [first, ..] = row.words().list() else panic("the row is empty")
     [.., last, accept, reject] = row.words().list() else panic("the row is short")
-    expect first.to_int() == limits.size + 1
-    limits.grow_to(last.to_int() else panic("not a count"), (accept.to_int(), reject.to_int()))
+    expect count_of(first) == limits.size + 1
+    limits.grow_to(count_of(last) else panic("not a count"), (count_of(accept), count_of(reject)))
   }
 
   limits
@@ -26,15 +29,18 @@ fn marked_limit(marks: [List<(Int, Int)>], files: Int) -> Int? {
   mark[0].1
 }
 
-// The picture is rounded to a thousandth of a pixel, which is less than this many errors.
-const blur = 0.002
-
-fn expect_agreement(terms: Terms, max_sample: Int) {
-  assessment = Assessment(Plan(terms, max_sample), [])
+fn expect_agreement(assessment: Assessment) {
+  plan = assessment.plan
   limits = printed_limits(report(assessment))
-  expect limits.size == max_sample
+  expect limits.size == plan.max_sample()
+
+  // The table may run on past the picture's edge.
+  for before, row in limits {
+    expect row == (plan.limit(:accept, before + 1), plan.limit(:reject, before + 1))
+  }
 
   panel = Panel(chart(assessment), "staircase")
+  blur = panel.height_blur()
   accept_line = panel.shapes("boundary accept").flat_map(points => points)
   reject_line = panel.shapes("boundary reject").flat_map(points => points)
   (accept_marks, reject_marks) = (panel.counts("limit accept"), panel.counts("limit reject"))
@@ -44,8 +50,8 @@ fn expect_agreement(terms: Terms, max_sample: Int) {
       == (accept, reject)
 
     // Each limit is the nearest count that's on its line or beyond it.
-    lower = height_at(accept_line, F64(files))
-    upper = height_at(reject_line, F64(files))
+    lower = panel.height_at(accept_line, F64(files))
+    upper = panel.height_at(reject_line, F64(files))
     match accept {
       some(errors) => expect lower is some(at) and -blur < at - F64(errors) < 1.0 + blur
       none => expect lower is none or lower is some(at) and at < blur
@@ -59,10 +65,45 @@ fn expect_agreement(terms: Terms, max_sample: Int) {
 }
 
 test "the printed limits agree with the drawn boundaries at every step" {
-  expect_agreement(terms_of(each(varied_terms)), each(1, 2, 19, 150))
+  expect_agreement(Assessment(Plan(terms_of(each(varied_terms)), each(1, 2, 19, 150)), []))
 }
 
-test "they agree for any terms" (terms: Terms, size: u8) { expect_agreement(terms, 1 + size % 64) }
+test "they agree for any terms" (terms: Terms, size: u8) {
+  expect_agreement(Assessment(Plan(terms, 1 + size % 64), []))
+}
+
+test "they agree for any results" (terms: Terms, size: u8, results: List<Finding>) {
+  expect_agreement(Assessment(Plan(terms, 1 + Int(size)), results))
+}
+
+type Course = along_accept | wandering | along_reject
+
+fn long_batch(plan: Plan, course: Course, lingering: Int, size: Int, seed: u64 = 1) -> Assessment {
+  rate = match course {
+    :along_accept => 0.0
+    :wandering => plan.line(:accept).slope
+    :along_reject => 1.0
+  }
+
+  Assessment(plan, long_results(plan, seed, rate, lingering, size))
+}
+
+// The results decide how many files the panel shows, and so where everything in it is drawn.
+test "they agree for thousands of files, however far the review has got" {
+  plan = Plan(terms_of(each(varied_terms + lengthy_terms)), 3_000)
+  size = each(0, 400, 3_000)
+  expect_agreement(long_batch(plan, :wandering, size, size))
+}
+
+type LikelyBatch { seed: u64, course: Course, max_sample: u8, lingering: u8, more: u8 }
+
+fn LikelyBatch.assessment(self) -> Assessment {
+  plan = Plan(likely_terms(@seed), 100 + 7 * Int(@max_sample))
+  lingering = plan.max_sample() * @lingering / 255
+  long_batch(plan, @course, lingering, lingering + @more, @seed)
+}
+
+test "they agree for a likely batch" (batch: LikelyBatch) { expect_agreement(batch.assessment()) }
 
 test "the staircase rises at each error, and points to where acceptance is" {
   panel = Panel(chart(usual_batch("..xx.")), "staircase")

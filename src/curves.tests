@@ -1,6 +1,6 @@
 import ./chart { chart }
 import ./helpers { lengthy_terms, terms_of, varied_terms }
-import ./picture { Panel, height_at }
+import ./picture { Panel }
 import ./plan { Plan }
 
 // Each point of the curve has to be at the height that the forecast for its rate gives.
@@ -45,8 +45,8 @@ test "the given rates are marked with the report's numbers" {
   workload = Panel(svg, "workload")
   expect workload.shapes("mark work").map(mark => (mark[0].0.round_to(2), mark[0].1.round_to(1)))
     == [(2.0, 60.0), (8.0, 52.5)]
-  expect height_at(workload.shapes("aside work")[0], 2.0)?.round() == 105.0
-  expect height_at(workload.shapes("ceiling")[0], 2.0)?.round() == 150.0
+  expect workload.height_at(workload.shapes("aside work")[0], 2.0)?.round() == 105.0
+  expect workload.height_at(workload.shapes("ceiling")[0], 2.0)?.round() == 150.0
 }
 
 test "the axis covers both rates, and only rates that can be" (terms: Terms) {

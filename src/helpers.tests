@@ -1,7 +1,8 @@
-// Terms for tests, and a slow model of Wald's test that shares no code with the program.
+// Inputs for tests, and a slow model of Wald's test that shares no code with the program.
 import big { Nat }
 import random
 import ./percent { Percent }
+import ./plan { Plan }
 import ./review { Finding }
 import ./wald { Boundary, Terms }
 
@@ -55,6 +56,23 @@ pub fn likely_terms(seed: u64) -> Terms {
 }
 
 fn tenths_of_a_percent(tenths: Int) -> Percent { Percent { parts: tenths * (certain / 1000) } }
+
+// Random results soon reach a verdict. So for the first `lingering` files, a result that would
+// reach a limit is swapped for the other one. At a rate of 0 or 1, the review then hugs a line.
+pub fn long_results(plan: Plan, seed: u64, rate: F64, lingering: Int, size: Int) -> List<Finding> {
+  var rng = random.new(seed), results = List<Finding>(), errors = 0
+  for files in 1..=size {
+    var gain = if rng.float() < rate { 1 } else { 0 }
+    if files <= lingering and plan.limits.get(files) is some(limits) {
+      if errors + gain <= limits.accept or errors + gain >= limits.reject { gain = 1 - gain }
+    }
+
+    errors += gain
+    results.push(if gain == 1 { :error } else { :clean })
+  }
+
+  results
+}
 
 const certain = 100_000_000
 

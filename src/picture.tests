@@ -41,8 +41,20 @@ pub fn Panel.new(svg: Str, id: Str) -> Panel {
     }
   }
 
+  for ticks in [across, up] {
+    for tick in ticks {
+      expect value_at(ticks, tick.pixel).is_near(tick.value, blur(ticks))
+    }
+  }
+
   Panel { source, across, up }
 }
+
+// A position is rounded to a thousandth of a pixel, and so are the ticks that it's read against.
+// This is the most that those can add up to, in the axis's own units.
+fn blur(ticks: [Tick]) -> F64 { (value_at(ticks, 0.004) - value_at(ticks, 0.0)).abs() }
+
+pub fn Panel.height_blur(self) -> F64 { blur(@up) }
 
 fn value_at(ticks: [Tick], pixel: F64) -> F64 {
   (first, last) = (ticks[0], ticks[ticks.size - 1])
@@ -58,19 +70,20 @@ pub fn Panel.shapes(self, class: Str) -> List<List<(F64, F64)>> {
 
 // The same, for shapes whose points have to be at whole numbers.
 pub fn Panel.counts(self, class: Str) -> List<List<(Int, Int)>> {
-  @shapes(class).map(points => points.map(((x, y)) => (whole_number(x), whole_number(y))))
+  @shapes(class)
+    .map(points => points.map(((x, y)) => (whole_number(@across, x), whole_number(@up, y))))
 }
 
-fn whole_number(value: F64) -> Int {
-  expect value.is_near(value.round(), 0.002)
+fn whole_number(ticks: [Tick], value: F64) -> Int {
+  expect value.is_near(value.round(), blur(ticks))
   value.round().to_int() else panic("it's finite")
 }
 
 // Returns none if the line doesn't pass over `across`.
-pub fn height_at(points: [(F64, F64)], across: F64) -> F64? {
+pub fn Panel.height_at(self, points: [(F64, F64)], across: F64) -> F64? {
   for index in 1..points.size {
     ((x0, y0), (x1, y1)) = (points[index - 1], points[index])
-    if x0 < x1 and x0 - 0.002 <= across <= x1 + 0.002 {
+    if x0 < x1 and x0 - blur(@across) <= across <= x1 + blur(@across) {
       return y0 + (y1 - y0) * (across - x0) / (x1 - x0)
     }
   }
@@ -81,5 +94,5 @@ pub fn height_at(points: [(F64, F64)], across: F64) -> F64? {
 // Returns the count at the plot's right edge, where the level grid lines end.
 pub fn Panel.last_count(self) -> Int {
   grid = @shapes("grid")
-  whole_number(grid[grid.size - 1][1].0)
+  whole_number(@across, grid[grid.size - 1][1].0)
 }
