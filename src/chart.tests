@@ -3,6 +3,7 @@ import ./picture { Panel }
 import ./plan { Plan }
 import ./report { report }
 import ./review { Finding }
+import ./wald { Boundary }
 
 fn usual_batch(results: Str, max_sample: Int = 150) -> Assessment {
   Assessment(Plan(terms_of("2% 8% 5% 10%"), max_sample), findings(results))
@@ -119,6 +120,112 @@ test "the staircase ends at the verdict" {
   expect panel.counts("end reject") == [[(4, 3)]]
   expect panel.counts("ahead").is_empty()
   expect svg.contains(">Stop and reject: 3 errors in 4 files</text>")
+}
+
+// What the report's first two lines tell the reviewer.
+type Told { tone: Text, files: Int, errors: Int, accepted_at: Int? }
+
+table tone_of(verdict: Str) -> Str {
+  "Stop and accept"      => "accept"
+  "Stop and reject"      => "reject"
+  "Stop with no verdict" => "inconclusive"
+  else                   => "unfinished"
+}
+
+fn Told.new(text: Str) -> Told {
+  [headline, reason, ..] = text.lines() else panic("the report is short")
+  (verdict, some(tally)) = headline.cut(':') else panic("there's no tally")
+  [errors, files] = tally.words().filter_map(count_of) else panic("expected two counts")
+  told = Told { tone: tone_of(verdict), files, errors, accepted_at: none }
+  if not reason.contains("would accept") { return told }
+
+  [needed, at] = reason.trim_suffix(".").words().filter_map(count_of) else panic("expected two")
+  expect at == files + needed
+  Told { ..told, accepted_at: at }
+}
+
+fn expect_staircase(assessment: Assessment) {
+  told = Told(report(assessment))
+  panel = Panel(chart(assessment), "staircase")
+  var errors_after: List<Int> = [0]
+  for before, finding in assessment.results {
+    errors_after.push(errors_after[before] + if finding == :error { 1 } else { 0 })
+  }
+
+  // It runs from the origin to the reported count, and only turns at counts that the review had.
+  [corners] = panel.counts("steps") else panic("expected one staircase")
+  end = (told.files, told.errors)
+  expect corners.first() == (0, 0) and corners.last() == end and corners.is_sorted()
+  for (files, errors) in corners { expect errors == errors_after[files] }
+  expect panel.counts("end {told.tone}") == [[end]]
+  expect panel.shows(panel.shapes("end {told.tone}")[0][0])
+
+  steps = panel.shapes("steps")[0]
+  for files in 1..=told.files {
+    height = panel.height_at(steps, F64(files)) else panic("the staircase has a gap")
+    expect height.round() == F64(errors_after[files])
+  }
+
+  for boundary in Boundary.all {
+    expect_touch_only_at_verdict(panel, boundary, told, errors_after)
+  }
+
+  if told.accepted_at is some(files) {
+    expect panel.counts("ahead") == [[end, (files, told.errors)]]
+    expect panel.counts("goal") == [[(files, told.errors)]]
+    expect panel.counts("limit accept").any(mark => mark[0] == (files, told.errors))
+  } else {
+    expect panel.counts("ahead").is_empty() and panel.counts("goal").is_empty()
+  }
+}
+
+// Both are straight from one file to the next, so they can't meet in between and part again.
+fn expect_touch_only_at_verdict(panel: Panel, boundary: Boundary, told: Told, errors_after: [Int]) {
+  edge = panel.shapes("boundary {boundary.name}").flat_map(points => points)
+  marks = panel.counts("limit {boundary.name}")
+  for files in 0..=told.files {
+    errors = errors_after[files]
+    is_verdict = files == told.files and told.tone == boundary.name
+
+    // A count can miss a line by less than the picture shows, but the marks are exact.
+    expect (marked_limit(marks, files) == errors) == is_verdict
+    if panel.height_at(edge, F64(files)) is some(height) {
+      beyond = if boundary == :accept { height - F64(errors) } else { F64(errors) - height }
+      expect if is_verdict { beyond > -panel.height_blur() } else { beyond < panel.height_blur() }
+    } else {
+      expect not is_verdict
+    }
+  }
+}
+
+test "any staircase ends at the reported count, and touches a line only for a verdict" (
+  terms: Terms,
+  size: u8,
+  results: List<Finding>,
+) {
+  expect_staircase(Assessment(Plan(terms, 1 + Int(size)), results))
+}
+
+test "a likely batch's does" (batch: LikelyBatch) { expect_staircase(batch.assessment()) }
+
+test "every short staircase does" {
+  plan = Plan(terms_of(each(varied_terms)), 5)
+  var marks = ""
+  for _ in 0..each(0..=6) { marks.add(each(".", "x")) }
+  expect_staircase(Assessment(plan, findings(marks)))
+}
+
+test "one of thousands of files does, however it ends" {
+  plan = Plan(terms_of(each(lengthy_terms + ["25% 75% 10% 10%"])), 3_000)
+  (course, lingering, size, verdict) = each(
+    (Course.along_accept, 2_000, 3_010, "Stop and accept"),
+    (Course.along_reject, 2_000, 3_010, "Stop and reject"),
+    (Course.wandering, 3_000, 3_010, "Stop with no verdict"),
+    (Course.along_accept, 2_000, 2_000, "would accept the batch"),
+  )
+  batch = long_batch(plan, course, lingering, size)
+  expect batch.review.checked >= lingering and report(batch).contains(verdict)
+  expect_staircase(batch)
 }
 
 test "a far-off maximum is left off the chart, but the review never is" {

@@ -91,6 +91,12 @@ pub fn Panel.height_at(self, points: [(F64, F64)], across: F64) -> F64? {
   none
 }
 
+// The grid lines span the plot: the first one from bottom to top, and the last from side to side.
+pub fn Panel.shows(self, point: (F64, F64)) -> Bool {
+  [upright, .., level] = @shapes("grid") else panic("there's no grid")
+  level[0].0 <= point.0 <= level[1].0 and upright[0].1 <= point.1 <= upright[1].1
+}
+
 // Returns the count at the plot's right edge, where the level grid lines end.
 pub fn Panel.last_count(self) -> Int {
   grid = @shapes("grid")
