@@ -12,11 +12,11 @@ pub type Outcome =
 // Only the first `checked` results count, and `errors` of those are errors.
 pub data Review { checked: Int, errors: Int, outcome: Outcome }
 
-spec fn errors_in(results: [Finding], files: Int) -> Int {
+pub spec fn errors_in(results: [Finding], files: Int) -> Int {
   results[..files].count(finding => finding == :error)
 }
 
-spec fn is_between(plan: Plan, files: Int, errors: Int) -> Bool {
+pub spec fn is_between(plan: Plan, files: Int, errors: Int) -> Bool {
   plan.limits[files].accept < errors < plan.limits[files].reject
 }
 

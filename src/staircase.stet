@@ -3,13 +3,13 @@ import markup
 import ./assessment { Assessment }
 import ./drawing { Area, Axis, Plot, Point, dot, label, line, region, text_width }
 import ./plan { Plan, stretches }
-import ./review { Finding, Outcome, Review }
+import ./review { Outcome, Review, errors_in, is_between }
 import ./wald { Boundary, Line }
 
 pub fn staircase_panel(assessment: Assessment, area: Area) -> Html {
   plan = assessment.plan
   review = assessment.review
-  shown = files_shown(plan, review)
+  shown = files_shown(assessment)
   most_errors = F64(plan.limits[shown].reject)
 
   // The margin below zero leaves room to label the first accept limit.
@@ -42,7 +42,7 @@ pub fn staircase_panel(assessment: Assessment, area: Area) -> Html {
     limit_marks(plot, plan, :accept, shown),
     limit_marks(plot, plan, :reject, shown),
     way_ahead(plot, review),
-    steps(plot, assessment.results[..review.checked], review),
+    steps(plot, assessment),
   ]
   if plan.limit(:accept, shown) is none and plan.limit(:reject, shown) is none {
     middle = plot.point(plot.across.high / 2.0, plot.up.high * 0.9)
@@ -54,7 +54,14 @@ pub fn staircase_panel(assessment: Assessment, area: Area) -> Html {
 
 // A maximum far beyond the review would squeeze it into one corner, so the panel then stops early.
 // It always takes in the review, its way to acceptance, and the first file that could accept.
-fn files_shown(plan: Plan, review: Review) -> Int {
+fn files_shown(assessment: Assessment) -> Int {
+  claim assessment.review.checked <= result <= assessment.plan.max_sample()
+  claim if assessment.review.outcome is :unfinished(some(needed)) {
+    assessment.review.checked + needed <= result
+  }
+
+  plan = assessment.plan
+  review = assessment.review
   ahead = if review.outcome is :unfinished(some(needed)) { needed } else { 0 }
   first_accept = plan.limits.find_where(limits => limits.accept >= 0) else plan.max_sample()
   of_interest = max(max(review.checked + ahead, first_accept), 10)
@@ -119,21 +126,55 @@ fn limit_marks(plot: Plot, plan: Plan, boundary: Boundary, shown: Int) -> Html {
   "{shapes}"
 }
 
+type Count { files: Int, errors: Int }
+
 // Each riser leans across its own file. An upright one would have a corner at a count that the
 // review never had, which could touch a line and suggest a verdict that wasn't given.
-fn steps(plot: Plot, counted: [Finding], review: Review) -> Html {
-  var corners: List<Point> = [plot.point(0.0, 0.0)], errors = 0
-  for before, finding in counted {
-    if finding == :clean { continue }
-    corners.push(plot.point(F64(before), F64(errors)))
-    errors += 1
-    corners.push(plot.point(F64(before + 1), F64(errors)))
+fn step_corners(assessment: Assessment) -> List<Count> {
+  spec ended = assessment.review
+  claim result.first() == Count { files: 0, errors: 0 }
+  claim result.last() == Count { files: ended.checked, errors: ended.errors }
+
+  // Each corner is a count that the review had.
+  claim every corner in result {
+    0 <= corner.files <= ended.checked
+      and corner.errors == errors_in(assessment.results, corner.files)
   }
 
-  end = plot.point(F64(review.checked), F64(review.errors))
-  corners.push(end)
-  corners.dedup()
-  "{line("steps", corners)}{dot("end {tone(review.outcome)}", end, 7)}"
+  // None is cut off: each stroke goes onward, and is level or else just one file wide.
+  claim every at in 1..result.size { is_stroke(result[at - 1], result[at]) }
+
+  // It never reaches a limit without a verdict.
+  claim every corner in result {
+    is_between(assessment.plan, corner.files, corner.errors)
+      or (corner.files == ended.checked and ended.outcome is :accepted | :rejected)
+  }
+
+  var corners: List<Count> = [Count { files: 0, errors: 0 }], errors = 0
+  for before in 0..assessment.review.checked {
+    invariant errors == errors_in(assessment.results, before)
+    invariant corners.last() is some(latest) and latest.files <= before and latest.errors == errors
+
+    if assessment.results[before] == :clean { continue }
+    corners.push(Count { files: before, errors })
+    errors += 1
+    corners.push(Count { files: before + 1, errors })
+  }
+
+  corners.push(Count { files: assessment.review.checked, errors })
+  corners
+}
+
+spec fn is_stroke(start: Count, end: Count) -> Bool {
+  end.files == start.files + 1 or (start.files <= end.files and end.errors == start.errors)
+}
+
+fn steps(plot: Plot, assessment: Assessment) -> Html {
+  var points =
+    step_corners(assessment).map(count => plot.point(F64(count.files), F64(count.errors)))
+  points.dedup()
+  end = points[points.size - 1]
+  "{line("steps", points)}{dot("end {tone(assessment.review.outcome)}", end, 7)}"
 }
 
 fn way_ahead(plot: Plot, review: Review) -> Html {
