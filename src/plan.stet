@@ -31,6 +31,8 @@ pub type Plan {
   claim @limits[0].accept < 0
   // No count both accepts and rejects, and it takes an error to reject.
   claim every limits in @limits { limits.accept < limits.reject and limits.reject >= 1 }
+  // It takes a clean file to accept.
+  claim every files, limits in @limits { limits.accept < files }
   // Checking another file never lowers a limit.
   claim every files in 1..@limits.size {
     @limits[files - 1].accept <= @limits[files].accept
@@ -93,6 +95,16 @@ pub fn Plan.line(self, boundary: Boundary) -> Line { Test(@terms).line(boundary)
 
 // Returns none if no count can reach the boundary after that many files.
 pub fn Plan.limit(self, boundary: Boundary, files: Int) -> Int? {
+  // A reviewer who goes by this number decides every count just as the table does.
+  claim every count in 0..=files {
+    match boundary {
+      :accept => (result is some(most) and count <= most) == (count <= @limits[files].accept)
+      :reject => (result is some(least) and count >= least) == (count >= @limits[files].reject)
+    }
+  }
+
+  claim if result is some(limit) { 0 <= limit <= files }
+
   errors = match boundary {
     :accept => @limits[files].accept
     :reject => @limits[files].reject
@@ -111,6 +123,19 @@ pub fn Stretch.files_text(self, to: Str) -> Text {
 
 // Splits the numbers of files from 1 to `last` wherever their value changes.
 pub fn stretches<T: Equal + Copy>(last: Int, value_at: fn(Int) -> T) -> List<Stretch<T>> {
+  // They run from 1 to `last`, with no gap and no overlap.
+  claim (result.last()?.last else 0) == max(last, 0)
+  claim every at, stretch in result {
+    stretch.first <= stretch.last
+      and stretch.first == if at == 0 { 1 } else { result[at - 1].last + 1 }
+  }
+
+  claim every stretch in result {
+    1 <= stretch.first
+      and stretch.last <= last
+      and every files in stretch.first..=stretch.last { stretch.value == value_at(files) }
+  }
+
   var found = List<Stretch<T>>()
   for files in 1..=last {
     value = value_at(files)
