@@ -27,7 +27,8 @@
 - Results after the verdict or past the maximum aren't drawn, and the report says how many there
   are. A word that isn't a result is refused wherever it is, even after the verdict.
 - Capitals in results don't matter. 0 and 1 are refused, since either could mean a pass. Repeated
-  `--results` options are joined in order.
+  `--results` options are joined in order, each as a line of its own.
+- A line of results, and any comment on it, ends at LF, CR LF or CR alone.
 - A review that can no longer be accepted is still unfinished, since it may yet be rejected.
 - The chances and the workload are for a whole review from its first file, whatever the results so
   far are. A review with no verdict counts as the maximum sample.

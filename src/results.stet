@@ -11,8 +11,10 @@ pub UnknownResult is Shown {
 
 // Spaces, commas and lines separate words, and # starts a comment.
 pub fn read_results(text: Str) -> List<Finding> {
+  // Some spreadsheets end a line with CR alone, and a comment mustn't run on past that.
+  lines = text.trim_prefix("\u{feff}").replace("\r\n", "\n").replace("\r", "\n").lines()
   var results = List<Finding>()
-  for index, line in text.trim_prefix("\u{feff}").lines() {
+  for index, line in lines {
     (content, _) = line.cut('#')
     for word in content.replace(",", " ").words() {
       results.append(read_word(word) else fail UnknownResult { line: index + 1, word })
