@@ -136,6 +136,12 @@ fn Told.new(text: Str) -> Told {
   [headline, reason, ..] = text.lines() else panic("the report is short")
   (verdict, some(tally)) = headline.cut(':') else panic("there's no tally")
   [errors, files] = tally.words().filter_map(count_of) else panic("expected two counts")
+
+  // A limit is never overshot.
+  if tone_of(verdict) is "accept" | "reject" {
+    expect reason.trim_suffix(".").words().filter_map(count_of) == [files, errors]
+  }
+
   told = Told { tone: tone_of(verdict), files, errors, accepted_at: none }
   if not reason.contains("would accept") { return told }
 
@@ -234,6 +240,11 @@ test "a far-off maximum is left off the chart, but the review never is" {
   long_review = usual_batch((".".repeat(22) + "x").repeat(30), 5_000)
   expect long_review.review.outcome == :unfinished(some(34))
   expect Panel(chart(long_review), "staircase").last_count() >= 724
+}
+
+test "the caption says whether the maximum is shown" {
+  expect chart(usual_batch("")).contains(">Files checked, up to the maximum of 150<")
+  expect chart(usual_batch("", 5_000)).contains(">Files checked: the first 72 of at most 5,000<")
 }
 
 test "a chart with no boundary in reach says so" {

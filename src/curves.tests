@@ -12,19 +12,30 @@ fn expect_curve(panel: Panel, class: Str, plan: Plan, tolerance: F64, height: fn
   }
 }
 
+// This curve jumps by whole files, and a rate that's read back may be just across a jump.
+fn expect_usual_files(panel: Panel, assessment: Assessment) {
+  [points] = panel.shapes("aside work") else panic("expected one curve")
+  rates = Curves(assessment).forecasts.map(sample => sample.rate)
+  expect points.size == rates.size
+  for at, rate in rates {
+    expect points[at].0.is_near(rate * 100.0, panel.width_blur())
+    expect points[at].1.is_near(
+      F64(forecast(assessment.plan, rate).usual_files),
+      panel.height_blur(),
+    )
+  }
+}
+
 fn expect_curves(plan: Plan, files_tolerance: F64) {
-  svg = chart(Assessment(plan, []))
+  assessment = Assessment(plan, [])
+  svg = chart(assessment)
+  workload = Panel(svg, "workload")
   acceptance = Panel(svg, "acceptance")
   expect_curve(acceptance, "curve accept", plan, 0.01, sample => sample.accepted * 100.0)
   expect_curve(acceptance, "aside reject", plan, 0.01, sample => sample.rejected * 100.0)
   expect_curve(acceptance, "aside inconclusive", plan, 0.01, sample => sample.inconclusive * 100.0)
-  expect_curve(
-    Panel(svg, "workload"),
-    "curve work",
-    plan,
-    files_tolerance,
-    sample => sample.mean_files,
-  )
+  expect_curve(workload, "curve work", plan, files_tolerance, sample => sample.mean_files)
+  expect_usual_files(workload, assessment)
 }
 
 test "the curves show the plan's forecasts" {

@@ -19,6 +19,13 @@ expect warnings_for("25% 75% 10% 10%", 300).is_empty()  // Its risks are exactly
 expect warnings_for("2% 8% 5% 10%", 100)
   == ["Many reviews will end with no verdict. A larger maximum sample would help."]
 
+// One result decides these plans and the other doesn't, so the share with no verdict is its chance.
+test "the warning starts just over 10% with no verdict, at either rate" {
+  expect warnings_for(each("1% 10% 0.1% 95%", "90% 99% 95% 0.1%"), 1).is_empty()
+  expect warnings_for(each("1% 10.001% 0.1% 95%", "89.999% 99% 95% 0.1%"), 1)
+    == ["Many reviews will end with no verdict. A larger maximum sample would help."]
+}
+
 // The first file decides these plans, so their risks are just that file's chances.
 test "a risk that's above the one asked for is pointed out" {
   expect warnings_for("30% 95% 25% 30%", 10)

@@ -54,6 +54,7 @@ pub fn Panel.new(svg: Str, id: Str) -> Panel {
 // This is the most that those can add up to, in the axis's own units.
 fn blur(ticks: [Tick]) -> F64 { (value_at(ticks, 0.004) - value_at(ticks, 0.0)).abs() }
 
+pub fn Panel.width_blur(self) -> F64 { blur(@across) }
 pub fn Panel.height_blur(self) -> F64 { blur(@up) }
 
 fn value_at(ticks: [Tick], pixel: F64) -> F64 {
