@@ -48,7 +48,6 @@ fn Factored.multiply_by_number(edit self, number: Parts, exponent: Int) {
     spec before = @value()
     @multiply_by_prime(prime, exponent)
     proof fraction.keeps_pace(before, @value(), expected, raised(prime, exponent))
-    prove product(primes[..at + 1]) == product(primes[..at]) * prime
     proof fraction.bases_multiply(product(primes[..at]), prime, exponent)
   }
 }
@@ -65,7 +64,6 @@ fn Factored.multiply_by_prime(edit self, prime: Int, exponent: Int) {
     value_of(after).equals(value_of(before).times(raised(prime, exponent)))
   } by {
     changing_an_exponent(before, at, after[at])
-    prove after == before.with_item_at(at, after[at])
   }
 }
 

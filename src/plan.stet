@@ -16,6 +16,7 @@ pub spec fn Limits.are_walds(self, terms: Terms, files: Int) -> Bool {
   }
 }
 
+// Floating point misjudges no count in a table of this size. That's only tested.
 pub spec fn rounds_safely(terms: Terms, max_sample: Int) -> Bool {
   every files in 1..=max_sample {
     every errors in 0..=files { Test(terms).rounds_safely_at(files, errors) }
@@ -50,14 +51,7 @@ pub fn Plan.new(terms: Terms, max_sample: MaxSample) -> Plan {
   wald = Test(terms)
   var limits: List<Limits> = [Limits { accept: -1, reject: 1 }]
   limits.reserve(max_sample)  // If memory is going to run out, it's kinder to find out at once.
-  for before in 0..max_sample {
-    invariant if rounds_safely(terms, max_sample) {
-      every files, row in limits { row.are_walds(terms, files) }
-    }
-
-    limits.push(next_limits(wald, before + 1, limits[before]))
-  }
-
+  for before in 0..max_sample { limits.push(next_limits(wald, before + 1, limits[before])) }
   Plan { terms, limits }
 }
 

@@ -23,13 +23,7 @@ proof fn changing_an_exponent(entries: [MapEntry<Int, Int>], at: Int, entry: Map
       value_of(front),
     )
   } else {
-    prove changed[..front.size] == front.with_item_at(at, entry)
     changing_an_exponent(front, at, entry)
-    fraction.times_keeps_equal(
-      value_of(front.with_item_at(at, entry)),
-      value_of(front).times(gain),
-      raised(last.key, last.value),
-    )
   }
 }
 

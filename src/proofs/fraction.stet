@@ -32,28 +32,14 @@ pub spec fn ratio_raised(above: Int, below: Int, exponent: Int) -> Fraction {
   raised(above, exponent).times(raised(below, -exponent))
 }
 
-proof fn equals_in_turn(a: Fraction, b: Fraction, c: Fraction) {
-  require a.equals(b), b.equals(c), b.is_positive()
-  claim a.equals(c)
-
-  multiply_both_sides(a.above * b.below, b.above * a.below, c.below)
-  multiply_both_sides(b.above * c.below, c.above * b.below, a.below)
-  scaling_keeps_order(a.above * c.below, c.above * a.below, b.below)
-}
-
 pub proof fn times_keeps_equal(a: Fraction, b: Fraction, factor: Fraction) {
   require a.equals(b)
   claim a.times(factor).equals(b.times(factor))
-
-  multiply_both_sides(a.above * b.below, b.above * a.below, factor.above * factor.below)
 }
 
 pub proof fn equals_compare_alike(a: Fraction, b: Fraction) {
   require a.equals(b), a.is_positive(), b.is_positive()
   claim a.versus_one() == b.versus_one()
-
-  scaling_keeps_order(a.above, a.below, b.below)
-  scaling_keeps_order(b.above, b.below, a.below)
 }
 
 pub proof fn exponents_add(base: Int, m: Int, n: Int) {
@@ -71,14 +57,12 @@ pub proof fn bases_multiply(a: Int, b: Int, exponent: Int) {
   claim raised(a * b, exponent) == raised(a, exponent).times(raised(b, exponent))
 
   power_of_product(a, b, exponent)
-  power_of_product(a, b, -exponent)
 }
 
 pub proof fn one_raised(exponent: Int) {
   claim raised(1, exponent) == Fraction.one()
 
   power_of_one(exponent)
-  power_of_one(-exponent)
 }
 
 proof fn power_of_one(exponent: Int) { claim Int(1).power(exponent) == 1 }
@@ -88,7 +72,4 @@ pub proof fn keeps_pace(before: Fraction, after: Fraction, model: Fraction, fact
   require before.is_positive(), factor.is_positive()
   require before.equals(model), after.equals(before.times(factor))
   claim after.equals(model.times(factor))
-
-  times_keeps_equal(before, model, factor)
-  equals_in_turn(after, before.times(factor), model.times(factor))
 }

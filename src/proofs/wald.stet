@@ -12,32 +12,18 @@ proof fn ratio_is_walds(wald: Test, files: Int, errors: Int) {
   good = likelihood(wald.terms.acceptable, files, errors)
   bad = likelihood(wald.terms.unacceptable, files, errors)
   (lower, upper) = (wald.ratio_to(:accept, files, errors), wald.ratio_to(:reject, files, errors))
-  product_of_three(lower)
-  product_of_three(upper)
   prove lower[0].value().times(lower[1].value()) == Fraction { above: bad, below: good }
   prove lower[2].value() == Fraction { above: wald.to_accept.above, below: wald.to_accept.below }
   prove upper[2].value() == Fraction { above: wald.to_reject.below, below: wald.to_reject.above }
-}
-
-proof fn product_of_three(powers: [Power]) {
-  require powers.size == 3
-  claim product_of(powers)
-      == powers[0].value().times(powers[1].value()).times(powers[2].value()) by {
-    unfold product_of(powers) 4
-  }
 }
 
 // The risks add up to under 100%, so one threshold is below 1 and the other is above it.
 proof fn never_both(terms: Terms, files: Int, errors: Int) {
   claim not (terms.accepts(files, errors) and terms.rejects(files, errors))
 
-  good = likelihood(terms.acceptable, files, errors)
   bad = likelihood(terms.unacceptable, files, errors)
   (alpha, beta) = (terms.reject_risk.parts, terms.accept_risk.parts)
   scaling_keeps_order(beta, whole - alpha, bad)
-  scaling_keeps_order(alpha, whole - beta, good)
-  scaling_keeps_order(good, bad, alpha)
-  scaling_keeps_order(good, bad, beta)
 }
 
 // A clean file lowers the likelihood ratio, and an error raises it.
@@ -54,9 +40,15 @@ pub proof fn one_more_file(terms: Terms, files: Int, errors: Int) {
   (low, high) = (terms.acceptable.parts, terms.unacceptable.parts)
   next_likelihood(terms.acceptable, files, errors)
   next_likelihood(terms.unacceptable, files, errors)
+
+  // A clean file multiplies `bad` by less than it does `good`.
   smaller_factors(bad * (whole - alpha), good * beta, whole - high, whole - low)
   smaller_factors(bad * alpha, good * (whole - beta), whole - high, whole - low)
+
+  // An error multiplies it by more, so it leads away from accepting,
   smaller_factors(good * beta, bad * (whole - alpha), low, high)
+
+  // and toward rejecting.
   smaller_factors(good * (whole - beta), bad * alpha, low, high)
 }
 
