@@ -31,3 +31,8 @@ expect_text report 'Stop and accept: 499,999 errors in 1,000,000 files'
 expect_text report 'Not counted: 3 later results.'
 tail -n 1 report | grep -qE '^ +1,000,000 +499,999 +500,001$'
 tail -n 1 chart.svg | grep -qx '</svg>'
+
+# Its limits are where clean files or errors are two ahead, in every one of the million rows.
+sed '1,/Reject at or above/d' report | tr -d , | awk '
+  $1 != NR || NR > 1 && ($2 != int(NR / 2) - 1 || $3 != NR - $2) { wrong = $0; exit }
+  END { if (wrong || NR != 1000000) { print "the table goes wrong at row " NR ": " wrong; exit 1 } }'
