@@ -38,4 +38,5 @@
 - The main panel stops short of a maximum that's far beyond the review, and its caption says so. The
   printed limits always run to the maximum.
 - The staircase's risers lean across one file, so that it never touches a line without a verdict.
+  That's true of the middle of its stroke. In a near miss, the strokes themselves may overlap.
 - `--svg` replaces an existing file, but refuses to replace the one named by `--results-file`.

@@ -65,12 +65,37 @@ Proved, for any plan's table of limits and any results:
 - No batch is rejected without an error, or accepted without a file being checked.
 - No count both accepts and rejects, and checking another file never lowers a limit.
 
+Proved too:
+
+- The table is Wald's for the plan's own rates and risks, at every file, even for a count that's
+  exactly on a line. So the verdict comes at the first of Wald's boundaries that's reached. **This
+  supposes one thing that's only tested:** that a floating-point sum of logarithms has the right
+  sign whenever it isn't too close to call. The exact arithmetic for the close calls is proved.
+- The three forecasts in the report are worked out from the same plan as the verdict, each at its
+  own rate. Their arithmetic is only tested.
+- Grouping files into the report's rows and the chart's marks skips no file and changes no limit,
+  and a limit is left blank only if no count can reach it. Writing them out is only tested.
+- The staircase runs from zero to the review's last count, through just the counts that the review
+  had, and reaches no limit without a verdict. The files shown take in all of it, and the way to
+  acceptance. That's about counts: turning them into pixels is only tested.
+
+The proofs are about runs that finish. They don't rule out a crash, or running out of memory.
+
 Only tested:
 
-- That the limits are Wald's, even for a count that's exactly on a line. They're compared with a
-  model in exact fractions.
+- That sum of logarithms. Every row of tables of up to 5,000 files is compared with exact fractions,
+  and so are counts that are made to miss a line by less than a float's rounding.
 - That the printed limits agree with the drawn boundaries. The tests read both back from the report
-  and the SVG, and compare them at every step that's drawn.
+  and the SVG, and compare them at every step that's drawn, for generated results and up to 3,000
+  files.
+- That the drawn staircase ends at the reported count, and meets a line only for a verdict, again
+  for up to 3,000 files. The tests measure from the middle of each stroke. To the eye, a near miss
+  can look like a touch, so go by the headline.
 - The chances and the workload. They're floating-point sums, which are compared with reviews of
-  every possible short batch, and with a closed form for a long one.
-- Reading the options and results, the wording of the report, and the rest of the drawing.
+  every possible short batch, with a model that works backward from up to 2,000 files, and with a
+  closed form and a few exact figures for long plans. The curves are read back from the SVG.
+- Reading the options and results, the borderline rate, the warnings, the wording of the report, and
+  the rest of the drawing.
+
+Checked on every run: that the rates and risks are in range, that the acceptable rate is the lower
+one, and that the risks add up to under 100%.
