@@ -71,8 +71,8 @@ Proved too:
   exactly on a line. So the verdict comes at the first of Wald's boundaries that's reached. **This
   supposes one thing that's only tested:** that a floating-point sum of logarithms has the right
   sign whenever it isn't too close to call. The exact arithmetic for the close calls is proved.
-- The three forecasts in the report are worked out from the same plan as the verdict, each at its
-  own rate. Their arithmetic is only tested.
+- The forecasts for the acceptable, borderline and unacceptable rates are worked out at those rates,
+  from the same plan as the verdict. Their arithmetic, and printing them, are only tested.
 - Grouping files into the report's rows and the chart's marks skips no file and changes no limit,
   and a limit is left blank only if no count can reach it. Writing them out is only tested.
 - The staircase runs from zero to the review's last count, through just the counts that the review
