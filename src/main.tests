@@ -86,6 +86,18 @@ test "results come from options, a file or standard input" with scenarios {
   })
 }
 
+test "a second results file doesn't undo the first one's verdict" with scenarios {
+  with_tool(() => {
+    write_file("monday", "xxx")
+    write_file("tuesday", ".".repeat(40))
+    expect verdict_of("--results-file monday --results-file tuesday") == """
+      Stop and reject: 3 errors in 3 files
+        File 3 reached the reject limit of 3.
+        Not counted: 40 later results.
+      """
+  })
+}
+
 test "results that can't be read give no verdict" with scenarios {
   with_tool(() => {
     expect run_command("{usual_plan} --results-file log")
