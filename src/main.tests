@@ -1,5 +1,6 @@
 // These tests run the real main on a simulated machine.
 import server/scenarios { CommandResult, read_file, run_command, write_file }
+import ./review { Finding }
 
 const usual_plan =
   "--acceptable 2% --unacceptable 8% --reject-risk 5% --accept-risk 10%" + " --max-sample 150"
@@ -95,6 +96,40 @@ test "a second results file doesn't undo the first one's verdict" with scenarios
         File 3 reached the reject limit of 3.
         Not counted: 40 later results.
       """
+  })
+}
+
+// One day's results, as an editor might have saved them.
+type Day { findings: List<Finding>, has_byte_order_mark: Bool, ends_in_comment: Bool }
+
+fn Day.marks(self) -> Text {
+  @findings.map(finding => if finding == :error { "x" } else { "." }).join("")
+}
+
+fn Day.saved(self) -> Text {
+  start = if @has_byte_order_mark { "\u{feff}" } else { "" }
+  end = if @ends_in_comment { "# done" } else { "" }
+  "{start}{@marks()}{end}"
+}
+
+test "every result counts, in order, however they're divided" (days: List<Day>, piped_day: u8)
+    with scenarios {
+  with_tool(() => {
+    var as_options = "", as_files = "", input = ""
+    for at, day in days {
+      as_options.add(" --results={day.marks()}")
+      if at == piped_day % 8 {
+        input = day.saved()
+        as_files.add(" --results-file -")
+      } else {
+        write_file("day{at}", day.saved())
+        as_files.add(" --results-file day{at}")
+      }
+    }
+
+    expected = verdict_of("--results={days.map(day => day.marks()).join("")}")
+    expect verdict_of(as_files, input) == expected
+    expect verdict_of(as_options) == expected
   })
 }
 
