@@ -26,8 +26,9 @@
 - The two risks must add up to under 100%.
 - Results after the verdict or past the maximum aren't drawn, and the report says how many there
   are. A word that isn't a result is refused wherever it is, even after the verdict.
-- Capitals in results don't matter. 0 and 1 are refused, since either could mean a pass. Repeated
-  `--results` options are joined in order, each as a line of its own.
+- Capitals in results don't matter. 0 and 1 are refused, since either could mean a pass. Each
+  `--results` option is a line of its own.
+- If a rate, a risk, `--max-sample` or `--svg` is given twice, the last one is used.
 - A line of results, and any comment on it, ends at LF, CR LF or CR alone.
 - A review that can no longer be accepted is still unfinished, since it may yet be rejected.
 - The chances and the workload are for a whole review from its first file, whatever the results so

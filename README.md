@@ -42,7 +42,7 @@ That saves the chart above, and prints:
 | `--reject-risk` | The tolerable chance of rejecting a batch at the acceptable rate (alpha) |
 | `--accept-risk` | The tolerable chance of accepting a batch at the unacceptable rate (beta) |
 | `--max-sample` | The most files to check. A review that gets there between the lines has no verdict |
-| `--results ..x.` or `--results-file FILE` | The results so far, if any. `-` is standard input |
+| `--results ..x.` or `--results-file FILE` | The results so far, if any. Repeat the option to add more, in order. `-` is standard input |
 | `--svg FILE` | Saves the chart. `-` prints it in place of the report |
 
 Rates and risks need a % sign, and may have six decimals. In the results, a clean file is `.`, `ok`

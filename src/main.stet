@@ -5,30 +5,32 @@ import ./chart { chart }
 import ./percent { Percent, whole }
 import ./plan { MaxSample, Plan }
 import ./report { report }
-import ./results { read_results }
+import ./results { UnknownResult, read_results }
+import ./review { Finding }
 import ./wald { Terms }
 
 // Says when a file-by-file review can stop, by Wald's sequential test.
 data Options {
-  acceptable: Percent,            // an error rate that should pass, such as 2%
-  unacceptable: Percent,          // an error rate that should fail, such as 8%
-  reject_risk: Percent,           // the risk of rejecting a batch at the acceptable rate
-  accept_risk: Percent,           // the risk of accepting a batch at the unacceptable rate
-  max_sample: MaxSample,          // the most files to check
-  results: List<Text>,            // the results so far: . or ok if clean, x or error if not
-  results_file: cli.FileOrDash?,  // read the results from a file, or - for standard input
-  svg: cli.FileOrDash?,           // save the chart, or with - print it in place of the report
+  acceptable: Percent,                  // an error rate that should pass, such as 2%
+  unacceptable: Percent,                // an error rate that should fail, such as 8%
+  reject_risk: Percent,                 // the risk of rejecting a batch at the acceptable rate
+  accept_risk: Percent,                 // the risk of accepting a batch at the unacceptable rate
+  max_sample: MaxSample,                // the most files to check
+  results: List<Text>,                  // the results so far: . or ok if clean, x or error if not
+  results_files: List<cli.FileOrDash>,  // read the results from a file, or - for standard input
+  svg: cli.FileOrDash?,                 // save the chart, or with - print it in place of the report
 }
   where acceptable.parts < unacceptable.parts, "--acceptable must be below --unacceptable",
     reject_risk.parts + accept_risk.parts < whole, "the two risks must add up to under 100%",
-    results.is_empty() or results_file is none, "give --results or --results-file, not both"
+    results.is_empty() or results_files.is_empty(), "give --results or --results-file, not both"
 
 Options is cli.Cli {
   acceptable as "--acceptable RATE",
   unacceptable as "--unacceptable RATE",
   reject_risk as "--reject-risk RISK",
   accept_risk as "--accept-risk RISK",
-  max_sample as "--max-sample FILES"
+  max_sample as "--max-sample FILES",
+  results_files as "--results-file FILE"
 }
 
 fn Options.terms(self) -> Terms {
@@ -40,15 +42,30 @@ fn Options.terms(self) -> Terms {
   }
 }
 
-fn Options.results_text(self) -> Text {
-  file = @results_file else return @results.join("\n")
-  io.reader_or_stdin(file.path()).read_all().utf8_lossy()
+type BadResultsFile { name: Text, problem: UnknownResult }
+
+BadResultsFile is Shown {
+  fn text(self) -> LogLine { "{@name}: {@problem}" }
+}
+
+fn Options.findings(self) -> List<Finding> {
+  var findings = read_results(@results.join("\n"))
+  for source in @results_files {
+    text = io.reader_or_stdin(source.path()).read_all().utf8_lossy()
+    findings += read_results(text) catch problem {
+      file = source.file() else fail problem
+      fail BadResultsFile { name: file.text(), problem }
+    }
+  }
+
+  findings
 }
 
 fn Options.would_overwrite_results(self) -> Bool {
-  input = @results_file?.file() else return false
   output = @svg?.file() else return false
-  io.is_same_file(input.path(), output.path())
+  @results_files.any(
+    source => source.path() is some(input) and io.is_same_file(input, output.path())
+  )
 }
 
 fn write_output(assessment: Assessment, svg: cli.FileOrDash?) {
@@ -67,9 +84,7 @@ fn main() -> u8 {
     return cli.report(cli.invalid("when-to-stop", "--svg would overwrite the results"))
   }
 
-  results = read_results(options.results_text()) catch e {
-    return io.report(2, "when-to-stop: {e}")
-  }
+  results = options.findings() catch e { return io.report(2, "when-to-stop: {e}") }
 
   assessment = Assessment(Plan(options.terms(), options.max_sample), results)
   write_output(assessment, options.svg) catch e { return io.report(1, "when-to-stop: {e}") }

@@ -145,6 +145,19 @@ test "results that can't be read give no verdict" with scenarios {
   })
 }
 
+test "a mistake in one of several files says which" with scenarios {
+  with_tool(() => {
+    write_file("monday", "xxx\n")
+    write_file("tuesday", "ok\nmaybe\n")
+    expect run_command("{usual_plan} --results-file monday --results-file tuesday")
+      == CommandResult {
+        exit_code: 2,
+        stderr: "when-to-stop: \"tuesday\": line 2: maybe isn't a result. "
+          + "Write ok or . for a clean file, and error or x for an error\n",
+      }
+  })
+}
+
 // The first and last rows were also worked out in exact fractions, by a separate program.
 test "the report says what to expect, and warns of a short sample" with scenarios {
   with_tool(() => {
