@@ -23,6 +23,14 @@ review --max-sample 20 --results 'ok oops' --svg chart.svg > report 2> message |
 expect_text message "oops isn't a result"
 cmp chart.svg earlier.svg
 
+# The chart isn't saved over results that come from standard input.
+echo ..x > log
+code=0
+review --max-sample 20 --results-file - --svg log < log > report 2> message || code=$?
+expect_text log ..x
+[ "$code" = 2 ]
+expect_text message '--svg would overwrite the results'
+
 # This plan has a count that's exactly on each line at every other file. The results stay between
 # the lines until the very last file, which lands exactly on one.
 { yes .x | head -n 499999; echo ..xxx; } > log
