@@ -23,13 +23,27 @@ review --max-sample 20 --results 'ok oops' --svg chart.svg > report 2> message |
 expect_text message "oops isn't a result"
 cmp chart.svg earlier.svg
 
-# The chart isn't saved over results that come from standard input.
+# The chart is never saved over results, by whatever names the two are given.
 echo ..x > log
-code=0
-review --max-sample 20 --results-file - --svg log < log > report 2> message || code=$?
-expect_text log ..x
-[ "$code" = 2 ]
-expect_text message '--svg would overwrite the results'
+echo . > other
+ln log hard
+ln -s log soft
+for input in log hard soft - /dev/stdin; do
+  for sources in "$input" "$input --results-file other" "other --results-file $input"; do
+    for output in log ./log hard soft; do
+      code=0
+      review --max-sample 20 --results-file $sources --svg $output < log > report 2> message ||
+        code=$?
+      [ "$code $(cat $output)" = '2 ..x' ] ||
+        { echo "--results-file $sources --svg $output wasn't refused"; exit 1; }
+      expect_text message '--svg would overwrite the results'
+    done
+
+    # Any other file may be replaced, and checking that uses up none of the results.
+    review --max-sample 20 --results-file $sources --svg chart.svg < log > report
+    expect_text chart.svg '>Stop and accept: 0 errors in 2 files</text>'
+  done
+done
 
 # This plan has a count that's exactly on each line at every other file. The results stay between
 # the lines until the very last file, which lands exactly on one.
