@@ -40,4 +40,5 @@
   printed limits always run to the maximum.
 - The staircase's risers lean across one file, so that it never touches a line without a verdict.
   That's true of the middle of its stroke. In a near miss, the strokes themselves may overlap.
-- `--svg` replaces an existing file, but refuses to replace the one named by `--results-file`.
+- `--svg` replaces an existing file, but refuses to replace one that the results are read from, by
+  name or by `< FILE`. It can't tell where a pipe's results came from.

@@ -63,9 +63,14 @@ fn Options.findings(self) -> List<Finding> {
 
 fn Options.would_overwrite_results(self) -> Bool {
   output = @svg?.file() else return false
-  @results_files.any(
-    source => source.path() is some(input) and io.is_same_file(input, output.path())
-  )
+  @results_files.any(source => is_read_from(source.path(), output.path()))
+}
+
+// A source with no path is standard input, which may have been redirected from the file.
+fn is_read_from(source: Path?, file: Path) -> Bool {
+  if source is some(named) { return io.is_same_file(named, file) }
+  :ok(redirected) = Stdin.stat_file() else return false
+  io.stat(file) is some(found) and found.is_same_file(redirected)
 }
 
 fn write_output(assessment: Assessment, svg: cli.FileOrDash?) {
