@@ -10,6 +10,10 @@ test "a comment ends with its line, however that ends" {
   expect read_results("ok # Monday{end}oops") fails UnknownResult { line: 2, word: "oops" }
 }
 
+test "a comment ends at Unicode's line separator" {
+  expect read_results("# Monday\u{2028}xxx\n") == [:error, :error, :error]
+}
+
 test "a word that isn't a result is refused, and never skipped" {
   word = each("0", "1", "okay", "..o.", "errors", "…")
   expect read_results("ok\nok {word} ok") fails UnknownResult { line: 2, word }
