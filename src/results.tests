@@ -4,14 +4,43 @@ expect read_results("..X.") == [:clean, :clean, :error, :clean]
 expect read_results("\u{feff}OK, Error\r\n\r\n# Tuesday: x\r\nclean\tx # unsigned")
   == [:clean, :error, :clean, :error]
 
+// These are all of the mandatory breaks in Unicode's line breaking algorithm, UAX #14.
+table LineEnd         | text: Str {
+  lf                  | "\n"
+  cr                  | "\r"
+  cr_lf               | "\r\n"
+  vertical_tab        | "\u{b}"
+  form_feed           | "\u{c}"
+  next_line           | "\u{85}"
+  line_separator      | "\u{2028}"
+  paragraph_separator | "\u{2029}"
+}
+
 test "a comment ends with its line, however that ends" {
-  end = each("\n", "\r\n", "\r")
+  end = each(LineEnd.all).text
   expect read_results("# Monday{end}xxx{end}") == [:error, :error, :error]
   expect read_results("ok # Monday{end}oops") fails UnknownResult { line: 2, word: "oops" }
 }
 
 test "a comment ends at Unicode's line separator" {
   expect read_results("# Monday\u{2028}xxx\n") == [:error, :error, :error]
+}
+
+test "a comment hides the rest of its line, and no more" (lines: List<(Finding, Text?, LineEnd)>) {
+  var text = ""
+  for (finding, comment, end) in lines {
+    text.add(finding.name)
+    if comment is some(remark) {
+      text.add(" # x")
+      for letter in remark.chars {
+        if LineEnd.all.all(other => other.text != "{letter}") { text.push_char(letter) }
+      }
+    }
+
+    text.add(end.text)
+  }
+
+  expect read_results(text) == lines.map(line => line.0)
 }
 
 test "a word that isn't a result is refused, and never skipped" {
