@@ -29,7 +29,8 @@
 - Capitals in results don't matter. 0 and 1 are refused, since either could mean a pass. Each
   `--results` option is a line of its own.
 - If a rate, a risk, `--max-sample` or `--svg` is given twice, the last one is used.
-- A line of results, and any comment on it, ends at LF, CR LF or CR alone.
+- A line of results, and any comment on it, ends at any of Unicode's line ends: LF, CR LF, CR alone,
+  VT, FF, NEL, U+2028 or U+2029.
 - A review that can no longer be accepted is still unfinished, since it may yet be rejected.
 - The chances and the workload are for a whole review from its first file, whatever the results so
   far are. A review with no verdict counts as the maximum sample.

@@ -11,10 +11,8 @@ pub UnknownResult is Shown {
 
 // Spaces, commas and lines separate words, and # starts a comment.
 pub fn read_results(text: Str) -> List<Finding> {
-  // Some spreadsheets end a line with CR alone, and a comment mustn't run on past that.
-  lines = text.trim_prefix("\u{feff}").replace("\r\n", "\n").replace("\r", "\n").lines()
   var results = List<Finding>()
-  for index, line in lines {
+  for index, line in lines_of(text) {
     (content, _) = line.cut('#')
     for word in content.replace(",", " ").words() {
       results.append(read_word(word) else fail UnknownResult { line: index + 1, word })
@@ -22,6 +20,16 @@ pub fn read_results(text: Str) -> List<Finding> {
   }
 
   results
+}
+
+// Unicode's line ends, other than LF. CR LF has to come before CR.
+const line_ends: List<Text> = ["\r\n", "\r", "\u{b}", "\u{c}", "\u{85}", "\u{2028}", "\u{2029}"]
+
+// A comment that ran on past its line's end would silently hide the results after it.
+fn lines_of(text: Str) -> List<Text> {
+  var plain: Text = text.trim_prefix("\u{feff}")
+  for end in line_ends { plain = plain.replace(end, "\n") }
+  plain.lines().map(line => copy line)
 }
 
 // A word is one file's result, or a run of marks such as ...x..
