@@ -242,6 +242,11 @@ test "a far-off maximum is left off the chart, but the review never is" {
   expect Panel(chart(long_review), "staircase").last_count() >= 724
 }
 
+test "the reject line is drawn when rejecting takes far longer than accepting" {
+  panel = Panel(chart(Assessment(Plan(terms_of("47% 52% 0.1% 40%"), 3_000), [])), "staircase")
+  expect panel.shapes("boundary reject").size == 1
+}
+
 test "the caption says whether the maximum is shown" {
   expect chart(usual_batch("")).contains(">Files checked, up to the maximum of 150<")
   expect chart(usual_batch("", 5_000)).contains(">Files checked: the first 72 of at most 5,000<")
