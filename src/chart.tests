@@ -45,6 +45,11 @@ fn expect_agreement(assessment: Assessment) {
   accept_line = panel.shapes("boundary accept").flat_map(points => points)
   reject_line = panel.shapes("boundary reject").flat_map(points => points)
   (accept_marks, reject_marks) = (panel.counts("limit accept"), panel.counts("limit reject"))
+
+  // No verdict that's in the table is missing from the picture.
+  if limits.any(row => row.0 is not none) { expect accept_line.size > 0 and accept_marks.size > 0 }
+  if limits.any(row => row.1 is not none) { expect reject_line.size > 0 and reject_marks.size > 0 }
+
   for files in 1..=panel.last_count() {
     (accept, reject) = limits[files - 1]
     expect (marked_limit(accept_marks, files), marked_limit(reject_marks, files))

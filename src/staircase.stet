@@ -60,12 +60,23 @@ fn files_shown(assessment: Assessment) -> Int {
     assessment.review.checked + needed <= result
   }
 
+  // Any verdict that the plan can give has a limit on show.
+  claim every boundary: Boundary {
+    if has_limit(assessment.plan, boundary, assessment.plan.max_sample()) {
+      has_limit(assessment.plan, boundary, result)
+    }
+  }
+
   plan = assessment.plan
   review = assessment.review
   ahead = if review.outcome is :unfinished(some(needed)) { needed } else { 0 }
   first_accept = plan.limits.find_where(limits => limits.accept >= 0) else plan.max_sample()
   of_interest = max(max(review.checked + ahead, first_accept), 10)
   if plan.max_sample() <= 5 * of_interest { plan.max_sample() } else { 2 * of_interest }
+}
+
+spec fn has_limit(plan: Plan, boundary: Boundary, last: Int) -> Bool {
+  any files in 0..=last { plan.limit(boundary, files) is not none }
 }
 
 // Draws the part of a boundary that's inside the plot, and shades what's beyond it.
