@@ -39,6 +39,7 @@
   10% of reviews at either given rate would have no verdict.
 - The main panel stops short of a maximum that's far beyond the review, and its caption says so. The
   printed limits always run to the maximum.
+- A line that no results can reach within the maximum sample may be off the chart.
 - The staircase's risers lean across one file, so that it never touches a line without a verdict.
   That's true of the middle of its stroke. In a near miss, the strokes themselves may overlap.
 - `--svg` replaces an existing file, but refuses to replace one that the results are read from, by

@@ -76,8 +76,9 @@ Proved too:
 - Grouping files into the report's rows and the chart's marks skips no file and changes no limit,
   and a limit is left blank only if no count can reach it. Writing them out is only tested.
 - The staircase runs from zero to the review's last count, through just the counts that the review
-  had, and reaches no limit without a verdict. The files shown take in all of it, and the way to
-  acceptance. That's about counts: turning them into pixels is only tested.
+  had, and reaches no limit without a verdict. The files shown take in all of it, the way to
+  acceptance, and a limit for each verdict that the plan can give. That's about counts: turning them
+  into pixels is only tested.
 
 The proofs are about runs that finish. They don't rule out a crash, or running out of memory.
 

@@ -53,7 +53,7 @@ pub fn staircase_panel(assessment: Assessment, area: Area) -> Html {
 }
 
 // A maximum far beyond the review would squeeze it into one corner, so the panel then stops early.
-// It always takes in the review, its way to acceptance, and the first file that could accept.
+// It always takes in the review, its way to acceptance, and the first chance of each verdict.
 fn files_shown(assessment: Assessment) -> Int {
   claim assessment.review.checked <= result <= assessment.plan.max_sample()
   claim if assessment.review.outcome is :unfinished(some(needed)) {
@@ -70,13 +70,22 @@ fn files_shown(assessment: Assessment) -> Int {
   plan = assessment.plan
   review = assessment.review
   ahead = if review.outcome is :unfinished(some(needed)) { needed } else { 0 }
-  first_accept = plan.limits.find_where(limits => limits.accept >= 0) else plan.max_sample()
-  of_interest = max(max(review.checked + ahead, first_accept), 10)
+  both_in_reach = max(files_to_reach(plan, :accept), files_to_reach(plan, :reject))
+  of_interest = max(max(review.checked + ahead, both_in_reach), 10)
   if plan.max_sample() <= 5 * of_interest { plan.max_sample() } else { 2 * of_interest }
 }
 
 spec fn has_limit(plan: Plan, boundary: Boundary, last: Int) -> Bool {
   any files in 0..=last { plan.limit(boundary, files) is not none }
+}
+
+// Returns the first file at which the boundary can be reached, or else the maximum sample.
+fn files_to_reach(plan: Plan, boundary: Boundary) -> Int {
+  for files in 0..plan.max_sample() {
+    if plan.limit(boundary, files) is not none { return files }
+  }
+
+  plan.max_sample()
 }
 
 // Draws the part of a boundary that's inside the plot, and shades what's beyond it.
