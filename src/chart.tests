@@ -252,6 +252,10 @@ test "the reject line is drawn when rejecting takes far longer than accepting" {
   expect panel.shapes("boundary reject").size == 1
 }
 
+test "a limit that runs past the panel's edge is labeled with all of its files" {
+  expect chart(usual_batch("", 5_000)).contains(">59–81<")
+}
+
 test "the caption says whether the maximum is shown" {
   expect chart(usual_batch("")).contains(">Files checked, up to the maximum of 150<")
   expect chart(usual_batch("", 5_000)).contains(">Files checked: the first 72 of at most 5,000<")
