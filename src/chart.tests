@@ -30,6 +30,19 @@ fn marked_limit(marks: [List<(Int, Int)>], files: Int) -> Int? {
   mark[0].1
 }
 
+// Each label is at the middle of a mark, and names just the files that the table gives its limit.
+fn expect_true_labels(panel: Panel, boundary: Boundary, printed: [Int?]) {
+  marks = panel.counts("limit {boundary.name}")
+  for (text, across) in panel.labels("span {boundary.name}") {
+    mark = marks.first_where(
+      ends => across.is_near(F64(ends[0].0 + ends[1].0) / 2.0, panel.width_blur())
+    ) else panic("the label has no mark")
+    holds = (printed.find(mark[0].1), printed.find_last_where(limit => limit == mark[0].1))
+    named = text.split_text("–").filter_map(count_of).map(files => files - 1)
+    expect (named.first(), named.last()) == holds
+  }
+}
+
 fn expect_agreement(assessment: Assessment) {
   plan = assessment.plan
   limits = printed_limits(report(assessment))
@@ -45,6 +58,8 @@ fn expect_agreement(assessment: Assessment) {
   accept_line = panel.shapes("boundary accept").flat_map(points => points)
   reject_line = panel.shapes("boundary reject").flat_map(points => points)
   (accept_marks, reject_marks) = (panel.counts("limit accept"), panel.counts("limit reject"))
+  expect_true_labels(panel, :accept, limits.map(row => row.0))
+  expect_true_labels(panel, :reject, limits.map(row => row.1))
 
   // No verdict that's in the table is missing from the picture.
   if limits.any(row => row.0 is not none) { expect accept_line.size > 0 and accept_marks.size > 0 }

@@ -80,6 +80,13 @@ fn whole_number(ticks: [Tick], value: F64) -> Int {
   value.round().to_int() else panic("it's finite")
 }
 
+// Returns what each label with this class says, and how far across it is.
+pub fn Panel.labels(self, class: Str) -> List<(Text, F64)> {
+  @source.lines().filter(element => element.contains("class=\"{class}\"")).map(element => {
+    (between(element, ">", "<"), value_at(@across, number(between(element, " x=\"", "\""))))
+  })
+}
+
 // Returns none if the line doesn't pass over `across`.
 pub fn Panel.height_at(self, points: [(F64, F64)], across: F64) -> F64? {
   for index in 1..points.size {
