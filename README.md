@@ -88,7 +88,7 @@ Only tested:
   and so are counts that are made to miss a line by less than a float's rounding.
 - That the printed limits agree with the drawn boundaries. The tests read both back from the report
   and the SVG, and compare them at every step that's drawn, for generated results and up to 3,000
-  files.
+  files. That includes the files that each limit's label names.
 - That the drawn staircase ends at the reported count, and meets a line only for a verdict, again
   for up to 3,000 files. The tests measure from the middle of each stroke. To the eye, a near miss
   can look like a touch, so go by the headline.

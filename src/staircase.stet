@@ -122,17 +122,20 @@ fn zone_name(boundary: Boundary, ends: [Point; 2], area: Area) -> Html {
   label("zone-name {boundary.name}", corner, boundary.name.upper_ascii())
 }
 
-// Draws each limit as a level mark over the files that it holds for.
+// Draws each limit as a level mark over the files that it holds for. The panel's edge may cut a
+// mark short, but its label still names all of them.
 fn limit_marks(plot: Plot, plan: Plan, boundary: Boundary, shown: Int) -> Html {
   var shapes = List<Html>()
-  for stretch in stretches(shown, files => plan.limit(boundary, files)) {
+  for stretch in stretches(plan.max_sample(), files => plan.limit(boundary, files)) {
+    if stretch.first > shown { break }
     errors = stretch.value else continue
+    last_shown = min(stretch.last, shown)
     start = plot.point(F64(stretch.first), F64(errors))
-    end = plot.point(F64(stretch.last), F64(errors))
+    end = plot.point(F64(last_shown), F64(errors))
     shapes.push(line("limit {boundary.name}", [start, end]))
 
     files = stretch.files_text("–")
-    files_wide = F64(stretch.last - stretch.first + 1)
+    files_wide = F64(last_shown - stretch.first + 1)
     if text_width(files) + 6.0 <= files_wide * plot.area.width / plot.across.high {
       away = match boundary {
         :accept => 16.0
