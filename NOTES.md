@@ -8,6 +8,18 @@
   has to say which rule.
 - **May the acceptable rate be 0%?** Wald's lines don't exist at 0% or 100%, so both are refused,
   for rates and for risks.
+- **Should a review stop once neither verdict is possible?** It goes on to the maximum. With the
+  README's terms, a maximum of 20 and 19 clean files, it says "No verdict yet" and that acceptance is
+  out of reach, though the last file can't reject either. Stopping there would save some checking,
+  and lower the forecast workload.
+- **Should a missing result be refused?** An empty cell, as in `ok,,x`, is skipped. A spreadsheet's
+  `#N/A` starts a comment, which hides the rest of its line, errors included. Refusing them would
+  also refuse some harmless input, such as the comment `#Monday`.
+- **Should the chart call out a near miss?** With the README's terms, `xx` is 0.08 of an error under
+  the reject line, and its dot covers the line. Only the headline, the dot's color and the limit's
+  mark show that there's no verdict. A note or a close-up could say so.
+- **Should the maximum sample have a cap, or be optional?** The spec gives no cap, and every limit is
+  printed. So a huge number, given to mean "no maximum", runs out of memory.
 
 ## Rules that must always hold
 
@@ -31,10 +43,12 @@
 - If a rate, a risk, `--max-sample` or `--svg` is given twice, the last one is used.
 - A line of results, and any comment on it, ends at any of Unicode's line ends: LF, CR LF, CR alone,
   VT, FF, NEL, U+2028 or U+2029.
-- A review that can no longer be accepted is still unfinished, since it may yet be rejected.
+- A review that can no longer be accepted is still unfinished, until it's rejected or reaches the
+  maximum.
 - The chances and the workload are for a whole review from its first file, whatever the results so
   far are. A review with no verdict counts as the maximum sample.
-- The borderline rate is the slope of the lines, where reviews take about their longest.
+- The borderline rate is the slope of the lines. Reviews take about their longest there if the two
+  risks are alike. If they aren't, the workload panel shows a higher peak elsewhere.
 - There's a warning if a real risk is above the one asked for, which Wald's lines allow, and if over
   10% of reviews at either given rate would have no verdict.
 - The main panel stops short of a maximum that's far beyond the review, and its caption says so. The

@@ -52,7 +52,7 @@ a comment. It exits with 0 whatever the verdict is, 2 for bad input, and 1 if it
 The test assumes that files are picked at random from a batch that's much larger than the sample.
 A maximum of a million files usually takes under a second. Rates so close that reviews really run
 that long take from seconds to many minutes. The whole table is held in memory, at 40 to 220 MB for
-each million files.
+each million files, and it exits with 102 if it can't get that much.
 
 ## What's proved, and what's tested
 
@@ -72,7 +72,8 @@ Proved too:
   supposes one thing that's only tested:** that a floating-point sum of logarithms has the right
   sign whenever it isn't too close to call. The exact arithmetic for the close calls is proved.
 - The forecasts for the acceptable, borderline and unacceptable rates are worked out at those rates,
-  from the same plan as the verdict. Their arithmetic, and printing them, are only tested.
+  from the same plan as the verdict. Their arithmetic, which includes turning each rate into a
+  float, and printing them are only tested.
 - Grouping files into the report's rows and the chart's marks skips no file and changes no limit,
   and a limit is left blank only if no count can reach it. Writing them out is only tested.
 - The staircase runs from zero to the review's last count, through just the counts that the review

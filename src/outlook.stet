@@ -14,8 +14,8 @@ pub fn Outlook.new(plan: Plan) -> Outlook {
   }
 }
 
-// At this rate the errors climb as fast as the lines do, so reviews take about their longest. It's
-// rounded to a hundredth of the gap between the two given rates, or finer.
+// At this rate the errors climb as fast as the lines do, and drift toward neither. It's rounded to
+// a hundredth of the gap between the two given rates, or finer.
 pub fn borderline_rate(plan: Plan) -> Percent {
   gap = plan.terms.unacceptable.parts - plan.terms.acceptable.parts
   var unit = 1
