@@ -2,22 +2,9 @@
 
 ## Open questions about the spec
 
-- **What happens at the maximum sample?** The spec gives a verdict only at a boundary. So a review
-  that uses up its sample between the lines is *inconclusive*: it's neither accepted nor rejected.
-  Some published plans force a verdict there, which changes the risks. If the bank wants that, it
-  has to say which rule.
-- **May the acceptable rate be 0%?** Wald's lines don't exist at 0% or 100%, so both are refused,
-  for rates and for risks.
-- **Should a review stop once neither verdict is possible?** It goes on to the maximum. With the
-  README's terms, a maximum of 20 and 19 clean files, it says "No verdict yet" and that acceptance is
-  out of reach, though the last file can't reject either. Stopping there would save some checking,
-  and lower the forecast workload.
 - **Should a missing result be refused?** An empty cell, as in `ok,,x`, is skipped. A spreadsheet's
   `#N/A` starts a comment, which hides the rest of its line, errors included. Refusing them would
   also refuse some harmless input, such as the comment `#Monday`.
-- **Should the chart call out a near miss?** With the README's terms, `xx` is 0.08 of an error under
-  the reject line, and its dot covers the line. Only the headline, the dot's color and the limit's
-  mark show that there's no verdict. A note or a close-up could say so.
 - **Should the maximum sample have a cap, or be optional?** The spec gives no cap, and every limit is
   printed. So a huge number, given to mean "no maximum", runs out of memory.
 
@@ -31,11 +18,13 @@
 5. Finding an error never helps a batch, and a batch with no errors is never rejected.
 6. The chances and the workload that I'm shown are those of the very plan that I follow, with its
    whole-number limits and its maximum sample.
+7. I'm told that an unfinished review can't be accepted or rejected exactly when no further results
+   could do either.
 
 ## Other rules that a user would notice
 
 - A count that's exactly on a line has reached it, even at the last file of the sample.
-- The two risks must add up to under 100%.
+- 0% and 100% are refused, for rates and for risks. The two risks must add up to under 100%.
 - Results after the verdict or past the maximum aren't drawn, and the report says how many there
   are. A word that isn't a result is refused wherever it is, even after the verdict.
 - Capitals in results don't matter. 0 and 1 are refused, since either could mean a pass. Each
@@ -44,7 +33,8 @@
 - A line of results, and any comment on it, ends at any of Unicode's line ends: LF, CR LF, CR alone,
   VT, FF, NEL, U+2028 or U+2029.
 - A review that can no longer be accepted is still unfinished, until it's rejected or reaches the
-  maximum.
+  maximum. That's so even once it can't be rejected either: the report and the chart then say that
+  no verdict can come, but later results still count, and the forecasts still run to the maximum.
 - The chances and the workload are for a whole review from its first file, whatever the results so
   far are. A review with no verdict counts as the maximum sample.
 - The borderline rate is the slope of the lines. Reviews take about their longest there if the two
@@ -55,6 +45,7 @@
   printed limits always run to the maximum.
 - A line that no results can reach within the maximum sample may be off the chart.
 - The staircase's risers lean across one file, so that it never touches a line without a verdict.
-  That's true of the middle of its stroke. In a near miss, the strokes themselves may overlap.
+  That's true of the middle of its stroke. In a near miss, the strokes themselves may overlap, and
+  the chart doesn't call that out.
 - `--svg` replaces an existing file, but refuses to replace one that the results are read from, by
   name or by `< FILE`. It can't tell where a pipe's results came from.
