@@ -158,6 +158,24 @@ test "a mistake in one of several files says which" with scenarios {
   })
 }
 
+const how_to_comment = "Write ok or . for a clean file, and error or x for an error. "
+  + "A comment needs a space after its #"
+
+test "a spreadsheet's #N/A doesn't hide the errors after it" with scenarios {
+  with_tool(() => {
+    write_file("log.csv", "ok,#N/A,x,x,x\n{".".repeat(35)}\n")
+    expect run_command("{usual_plan} --results-file log.csv") == CommandResult {
+      exit_code: 2,
+      stderr: "when-to-stop: \"log.csv\": line 1: \"#N/A\" isn't a result. {how_to_comment}\n",
+    }
+
+    expect run_command("{usual_plan} --results 'x#1 x#2 x#3'") == CommandResult {
+      exit_code: 2,
+      stderr: "when-to-stop: line 1: \"x#1\" isn't a result. {how_to_comment}\n",
+    }
+  })
+}
+
 // The first and last rows were also worked out in exact fractions, by a separate program.
 test "the report says what to expect, and warns of a short sample" with scenarios {
   with_tool(() => {
