@@ -59,3 +59,46 @@ test "results read back in any spelling" (files: List<(Finding, Bool)>) {
 
   expect read_results(text) == files.map(file => file.0)
 }
+
+const spreadsheet_errors: List<Text> = [
+  "#N/A", "#REF!", "#DIV/0!", "#VALUE!", "#NAME?", "#NUM!", "#NULL!", "#¡REF!", "##", "########",
+]
+
+test "a spreadsheet's error value is refused, wherever it is" {
+  before = each("", "ok,", "ok\t", "ok ", "ok")
+  after = each("", ",x", "\tx", " x", " # unsigned", "\r\nx")
+  expect read_results("ok\n{before}{each(spreadsheet_errors)}{after}") fails UnknownResult {
+    line: 2,
+    ..,
+  }
+}
+
+// Goes a character at a time, with no lines or words. It's none if the text should be refused.
+fn model_results(text: Str) -> List<Finding>? {
+  var found = List<Finding>(), in_comment = false
+  for at, mark in text.bytes {
+    match mark {
+      '\n' => in_comment = false
+      _ if in_comment => {}
+      '#' if text.get(at + 1) is none | some(' ' | '\n') => in_comment = true
+      ' ' | '\t' | ',' => {}
+      '.' => found.push(:clean)
+      'x' => found.push(:error)
+      else => return none
+    }
+  }
+
+  found
+}
+
+// Tries the text, and every way of adding up to `room` more characters.
+fn expect_model_results(text: Str, room: Int) {
+  found: List<Finding>? = read_results(text) catch _ { none }
+  expect (text, found) == (text, model_results(text))
+  if room == 0 { return }
+  for mark in ".x?#, \t\n".chars { expect_model_results("{text}{mark}", room - 1) }
+}
+
+test "in every short text, each result outside a comment is read or the text is refused" {
+  expect_model_results("", 6)
+}
