@@ -2,9 +2,7 @@
 
 ## Open questions about the spec
 
-- **Should a missing result be refused?** An empty cell, as in `ok,,x`, is skipped. A spreadsheet's
-  `#N/A` starts a comment, which hides the rest of its line, errors included. Refusing them would
-  also refuse some harmless input, such as the comment `#Monday`.
+- **Should a missing result be refused?** An empty cell, as in `ok,,x`, is skipped.
 - **Should the maximum sample have a cap, or be optional?** The spec gives no cap, and every limit is
   printed. So a huge number, given to mean "no maximum", runs out of memory.
 
@@ -20,6 +18,7 @@
    whole-number limits and its maximum sample.
 7. I'm told that an unfinished review can't be accepted or rejected exactly when no further results
    could do either.
+8. A spreadsheet's error value, such as `#N/A`, never starts a comment.
 
 ## Other rules that a user would notice
 

@@ -46,8 +46,11 @@ That saves the chart above, and prints:
 | `--svg FILE` | Saves the chart. `-` prints it in place of the report |
 
 Rates and risks need a % sign, and may have six decimals. In the results, a clean file is `.`, `ok`
-or `clean`, and an error is `x` or `error`. Spaces, commas and lines separate words, and `#` starts
-a comment. It exits with 0 whatever the verdict is, 2 for bad input, and 1 if it can't write.
+or `clean`, and an error is `x` or `error`. Spaces, commas and lines separate words. A `#` starts a
+comment if a space (not a tab) or the end of the line comes straight after it. Any other `#` is part
+of its word, so `#N/A` and `#Monday` are refused, like any word that isn't a result.
+
+It exits with 0 whatever the verdict is, 2 for bad input, and 1 if it can't write.
 
 The test assumes that files are picked at random from a batch that's much larger than the sample.
 A maximum of a million files usually takes under a second. Rates so close that reviews really run

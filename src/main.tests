@@ -80,7 +80,7 @@ test "results come from options, a file or standard input" with scenarios {
     expected = verdict_of("--results ..x.")
     write_file("log", "ok\nok\nerror\nok\n")
     expect verdict_of("--results ok,ok --results error,ok") == expected
-    expect verdict_of("--results x.xx#Monday --results ..") == verdict_of("--results x.xx..")
+    expect verdict_of("--results 'x.xx# Monday' --results ..") == verdict_of("--results x.xx..")
     expect verdict_of("--results-file log") == expected
     expect verdict_of("--results-file -", input: ".. x.") == expected
     expect_refusal("--results . --results-file log", "give --results or --results-file, not both")

@@ -5,16 +5,16 @@ pub data UnknownResult { line: Int, word: Text }
 
 pub UnknownResult is Shown {
   fn text(self) -> LogLine {
-    "line {@line}: {@word} isn't a result. Write ok or . for a clean file, and error or x for an error"
+    hint: LogLine = if @word.has('#') { ". A comment needs a space after its #" } else { "" }
+    "line {@line}: {@word} isn't a result. Write ok or . for a clean file, and error or x for an error{hint}"
   }
 }
 
-// Spaces, commas and lines separate words, and # starts a comment.
+// Spaces, commas and lines separate words.
 pub fn read_results(text: Str) -> List<Finding> {
   var results = List<Finding>()
   for index, line in lines_of(text) {
-    (content, _) = line.cut('#')
-    for word in content.replace(",", " ").words() {
+    for word in without_comment(line).replace(",", " ").words() {
       results.append(read_word(word) else fail UnknownResult { line: index + 1, word })
     }
   }
@@ -30,6 +30,12 @@ fn lines_of(text: Str) -> List<Text> {
   var plain: Text = text.trim_prefix("\u{feff}")
   for end in line_ends { plain = plain.replace(end, "\n") }
   plain.lines().map(line => copy line)
+}
+
+// A # starts a comment only before a space or the line's end, so a spreadsheet's #N/A is a word.
+fn without_comment(line: Str) -> Str {
+  (content, comment) = line.cut_text("# ")
+  if comment is none { line.trim_suffix("#") } else { content }
 }
 
 // A word is one file's result, or a run of marks such as ...x..
