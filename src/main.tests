@@ -176,6 +176,17 @@ test "a spreadsheet's #N/A doesn't hide the errors after it" with scenarios {
   })
 }
 
+const missing_result = "a result is missing before a comma"
+
+test "a file with no result doesn't give its place to the next" with scenarios {
+  with_tool(() => {
+    expect run_command("{usual_plan} --results {each("ok,,x", ",ok")}")
+      == CommandResult { exit_code: 2, stderr: "when-to-stop: line 1: {missing_result}\n" }
+    expect run_command("{usual_plan} --results-file -", input: "x,x,x\nok, ,x\n")
+      == CommandResult { exit_code: 2, stderr: "when-to-stop: line 2: {missing_result}\n" }
+  })
+}
+
 // The first and last rows were also worked out in exact fractions, by a separate program.
 test "the report says what to expect, and warns of a short sample" with scenarios {
   with_tool(() => {
