@@ -187,6 +187,54 @@ test "a file with no result doesn't give its place to the next" with scenarios {
   })
 }
 
+// One row of a spreadsheet, with a cell for each file.
+type Row { cells: List<Finding?>, is_padded: Bool }
+
+fn Row.saved(self) -> Text {
+  @cells
+    .map(cell => if cell is some(finding) { "{finding.name}" } else { "" })
+    .join(if @is_padded { " ,\t" } else { "," })
+}
+
+fn Row.has_gap(self) -> Bool {
+  last = @cells.find_last_where(cell => cell is not none) else return false
+  @cells[..last].has(none)
+}
+
+test "a sheet is refused at its first gap, and otherwise read in full" (rows: List<Row>)
+    with scenarios {
+  with_tool(() => {
+    write_file("sheet", rows.map(row => row.saved()).join("\r\n"))
+    if rows.find_where(row => row.has_gap()) is some(at) {
+      expect run_command("{usual_plan} --results-file sheet") == CommandResult {
+        exit_code: 2,
+        stderr: "when-to-stop: \"sheet\": line {at + 1}: {missing_result}\n",
+      }
+    } else {
+      names = rows.flat_map(row => row.cells.filter_map(cell => cell?.name))
+      expect verdict_of("--results-file sheet") == verdict_of("--results='{names.join(" ")}'")
+    }
+  })
+}
+
+test "refused results give no report or chart, from any source, even after the verdict"
+    with scenarios {
+  with_tool(() => {
+    (line, problem) =
+      each(("ok,,x", missing_result), ("ok,#N/A,x", "\"#N/A\" isn't a result. {how_to_comment}"))
+    (source, place) = each(
+      ("--results xxx --results '{line}'", "line 2"),
+      ("--results-file -", "line 2"),
+      ("--results-file monday --results-file tuesday", "\"tuesday\": line 1"),
+    )
+    write_file("monday", "xxx")
+    write_file("tuesday", line)
+    expect run_command("{usual_plan} {source} --svg {each("chart.svg", "-")}", input: "xxx\n{line}")
+      == CommandResult { exit_code: 2, stderr: "when-to-stop: {place}: {problem}\n" }
+    expect read_file("chart.svg") is none
+  })
+}
+
 // The first and last rows were also worked out in exact fractions, by a separate program.
 test "the report says what to expect, and warns of a short sample" with scenarios {
   with_tool(() => {

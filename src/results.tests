@@ -75,15 +75,25 @@ test "a spreadsheet's error value is refused, wherever it is" {
 
 // Goes a character at a time, with no lines or words. It's none if the text should be refused.
 fn model_results(text: Str) -> List<Finding>? {
-  var found = List<Finding>(), in_comment = false
+  var found = List<Finding>(), in_comment = false, is_cell_blank = true, has_gap = false
   for at, mark in text.bytes {
     match mark {
-      '\n' => in_comment = false
+      '\n' => {
+        in_comment = false
+        is_cell_blank = true
+        has_gap = false
+      }
       _ if in_comment => {}
       '#' if text.get(at + 1) is none | some(' ' | '\n') => in_comment = true
-      ' ' | '\t' | ',' => {}
-      '.' => found.push(:clean)
-      'x' => found.push(:error)
+      ' ' | '\t' => {}
+      ',' => {
+        if is_cell_blank { has_gap = true }
+        is_cell_blank = true
+      }
+      '.' | 'x' if not has_gap => {
+        found.push(if mark == 'x' { :error } else { :clean })
+        is_cell_blank = false
+      }
       else => return none
     }
   }
@@ -99,6 +109,4 @@ fn expect_model_results(text: Str, room: Int) {
   for mark in ".x?#, \t\n".chars { expect_model_results("{text}{mark}", room - 1) }
 }
 
-test "in every short text, each result outside a comment is read or the text is refused" {
-  expect_model_results("", 6)
-}
+test "every short text is read in full and in place, or refused" { expect_model_results("", 6) }
