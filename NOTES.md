@@ -2,7 +2,6 @@
 
 ## Open questions about the spec
 
-- **Should a missing result be refused?** An empty cell, as in `ok,,x`, is skipped.
 - **Should the maximum sample have a cap, or be optional?** The spec gives no cap, and every limit is
   printed. So a huge number, given to mean "no maximum", runs out of memory.
 
@@ -18,14 +17,17 @@
    whole-number limits and its maximum sample.
 7. I'm told that an unfinished review can't be accepted or rejected exactly when no further results
    could do either.
-8. A spreadsheet's error value, such as `#N/A`, never starts a comment.
+8. Every result that I write outside a comment is read, in its place, or my input is refused. A
+   spreadsheet's error value, such as `#N/A`, never starts a comment.
 
 ## Other rules that a user would notice
 
 - A count that's exactly on a line has reached it, even at the last file of the sample.
 - 0% and 100% are refused, for rates and for risks. The two risks must add up to under 100%.
 - Results after the verdict or past the maximum aren't drawn, and the report says how many there
-  are. A word that isn't a result is refused wherever it is, even after the verdict.
+  are. A missing result, or a word that isn't a result, is refused wherever it is, even after the
+  verdict, and there's then no report or chart. Only the first is reported. In `ok,,oops` that's the
+  word, since no result follows the blank cell.
 - Capitals in results don't matter. 0 and 1 are refused, since either could mean a pass. Each
   `--results` option is a line of its own.
 - If a rate, a risk, `--max-sample` or `--svg` is given twice, the last one is used.

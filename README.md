@@ -50,6 +50,10 @@ or `clean`, and an error is `x` or `error`. Spaces, commas and lines separate wo
 comment if a space (not a tab) or the end of the line comes straight after it. Any other `#` is part
 of its word, so `#N/A` and `#Monday` are refused, like any word that isn't a result.
 
+Commas divide a line into cells. A blank cell is refused as a missing result if a result follows it
+on the same line, as in `ok,,x` or `,ok`. **A gap that's shown only by a blank line, by tabs or by a
+line's last commas can't be noticed,** and the next result takes its place.
+
 It exits with 0 whatever the verdict is, 2 for bad input, and 1 if it can't write.
 
 The test assumes that files are picked at random from a batch that's much larger than the sample.

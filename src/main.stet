@@ -5,7 +5,7 @@ import ./chart { chart }
 import ./percent { Percent, whole }
 import ./plan { MaxSample, Plan }
 import ./report { report }
-import ./results { UnknownResult, read_results }
+import ./results { BadLine, read_results }
 import ./review { Finding }
 import ./wald { Terms }
 
@@ -42,7 +42,7 @@ fn Options.terms(self) -> Terms {
   }
 }
 
-type BadResultsFile { name: Text, problem: UnknownResult }
+type BadResultsFile { name: Text, problem: BadLine }
 
 BadResultsFile is Shown {
   fn text(self) -> LogLine { "{@name}: {@problem}" }

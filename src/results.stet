@@ -1,21 +1,29 @@
 // Reads the results so far, in the order that the files were checked.
 import ./review { Finding }
 
-pub data UnknownResult { line: Int, word: Text }
+pub type Mistake = unknown(word: Text) | missing
+pub data BadLine { line: Int, mistake: Mistake }
 
-pub UnknownResult is Shown {
+pub BadLine is Shown {
   fn text(self) -> LogLine {
-    hint: LogLine = if @word.has('#') { ". A comment needs a space after its #" } else { "" }
-    "line {@line}: {@word} isn't a result. Write ok or . for a clean file, and error or x for an error{hint}"
+    :unknown(word) = @mistake else return "line {@line}: a result is missing before a comma"
+    hint: LogLine = if word.has('#') { ". A comment needs a space after its #" } else { "" }
+    "line {@line}: {word} isn't a result. Write ok or . for a clean file, and error or x for an error{hint}"
   }
 }
 
-// Spaces, commas and lines separate words.
+// Commas divide a line into cells, and spaces divide a cell into words.
 pub fn read_results(text: Str) -> List<Finding> {
   var results = List<Finding>()
   for index, line in lines_of(text) {
-    for word in without_comment(line).replace(",", " ").words() {
-      results.append(read_word(word) else fail UnknownResult { line: index + 1, word })
+    var has_gap = false
+    for cell in without_comment(line).split(',') {
+      if cell.trim().is_empty() { has_gap = true }
+      for word in cell.words() {
+        found = read_word(word) else fail BadLine { line: index + 1, mistake: :unknown(word) }
+        if has_gap { fail BadLine { line: index + 1, mistake: :missing } }
+        results.append(found)
+      }
     }
   }
 

@@ -4,6 +4,9 @@ expect read_results("..X.") == [:clean, :clean, :error, :clean]
 expect read_results("\u{feff}OK, Error\r\n\r\n# Tuesday: x\r\nclean\tx # unsigned")
   == [:clean, :error, :clean, :error]
 
+expect read_results("# Monday: see #12,,x\nok,x,ok,,,\n,,,\n\n#\n.x# unsigned\nok, # done\n")
+  == [:clean, :error, :clean, :clean, :error, :clean]
+
 // These are all of the mandatory breaks in Unicode's line breaking algorithm, UAX #14.
 table LineEnd         | text: Str {
   lf                  | "\n"
@@ -19,7 +22,7 @@ table LineEnd         | text: Str {
 test "a comment ends with its line, however that ends" {
   end = each(LineEnd.all).text
   expect read_results("# Monday{end}xxx{end}") == [:error, :error, :error]
-  expect read_results("ok # Monday{end}oops") fails UnknownResult { line: 2, word: "oops" }
+  expect read_results("ok # Monday{end}oops") fails BadLine { line: 2, mistake: :unknown("oops") }
 }
 
 test "a comment ends at Unicode's line separator" {
@@ -45,7 +48,7 @@ test "a comment hides the rest of its line, and no more" (lines: List<(Finding, 
 
 test "a word that isn't a result is refused, and never skipped" {
   word = each("0", "1", "okay", "..o.", "errors", "…")
-  expect read_results("ok\nok {word} ok") fails UnknownResult { line: 2, word }
+  expect read_results("ok\nok {word} ok") fails BadLine { line: 2, mistake: :unknown(word) }
 }
 
 test "results read back in any spelling" (files: List<(Finding, Bool)>) {
@@ -67,10 +70,8 @@ const spreadsheet_errors: List<Text> = [
 test "a spreadsheet's error value is refused, wherever it is" {
   before = each("", "ok,", "ok\t", "ok ", "ok")
   after = each("", ",x", "\tx", " x", " # unsigned", "\r\nx")
-  expect read_results("ok\n{before}{each(spreadsheet_errors)}{after}") fails UnknownResult {
-    line: 2,
-    ..,
-  }
+  text = "ok\n{before}{each(spreadsheet_errors)}{after}"
+  expect read_results(text) fails BadLine { line: 2, mistake: :unknown(_) }
 }
 
 // Goes a character at a time, with no lines or words. It's none if the text should be refused.
