@@ -43,6 +43,12 @@ test "terms that make no plan are refused" with scenarios {
   })
 }
 
+const too_many_files = "--max-sample: must be at most 1,000,000"
+
+test "a huge maximum is refused, and doesn't crash" with scenarios {
+  with_tool(() => expect_refusal("--max-sample {each(99_999_999_999, 1_000_001)}", too_many_files))
+}
+
 // Returns the report's first section.
 fn verdict_of(options: Str, input: Str = "") -> Text {
   run = run_command("{usual_plan} {options}", input: input)
