@@ -49,6 +49,15 @@ test "a huge maximum is refused, and doesn't crash" with scenarios {
   with_tool(() => expect_refusal("--max-sample {each(99_999_999_999, 1_000_001)}", too_many_files))
 }
 
+test "any maximum above a million is refused, however long" (excess: u32, more_digits: List<u8>)
+    with scenarios {
+  with_tool(() => {
+    digits = more_digits.map(digit => "{digit % 10}").join("")
+    expect_refusal("--max-sample {1_000_001 + Int(excess)}{digits}", too_many_files)
+    expect_refusal("--max-sample {Int.max_value()}{digits}", too_many_files)
+  })
+}
+
 // Returns the report's first section.
 fn verdict_of(options: Str, input: Str = "") -> Text {
   run = run_command("{usual_plan} {options}", input: input)

@@ -28,6 +28,8 @@ pub type Plan {
   pub readonly limits: List<Limits>,  // Indexed by the number of files checked, from 0.
 }
   claim @limits.size >= 2
+  // The whole table is held in memory, and never runs past a million files.
+  claim @limits.size - 1 <= 1_000_000
   // Nothing is decided before the first file.
   claim @limits[0].accept < 0
   // No count both accepts and rejects, and it takes an error to reject.
