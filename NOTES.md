@@ -2,8 +2,7 @@
 
 ## Open questions about the spec
 
-- **Should the maximum sample have a cap, or be optional?** The spec gives no cap, and every limit is
-  printed. So a huge number, given to mean "no maximum", runs out of memory.
+None.
 
 ## Rules that must always hold
 

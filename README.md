@@ -41,7 +41,7 @@ That saves the chart above, and prints:
 | `--acceptable`, `--unacceptable` | The error rate that should pass, and the higher one that should fail |
 | `--reject-risk` | The tolerable chance of rejecting a batch at the acceptable rate (alpha) |
 | `--accept-risk` | The tolerable chance of accepting a batch at the unacceptable rate (beta) |
-| `--max-sample` | The most files to check. A review that gets there between the lines has no verdict |
+| `--max-sample` | The most files to check, up to 1,000,000. A review that gets there between the lines has no verdict |
 | `--results ..x.` or `--results-file FILE` | The results so far, if any. Repeat the option to add more, in order. `-` is standard input |
 | `--svg FILE` | Saves the chart. `-` prints it in place of the report |
 
@@ -59,7 +59,7 @@ It exits with 0 whatever the verdict is, 2 for bad input, and 1 if it can't writ
 The test assumes that files are picked at random from a batch that's much larger than the sample.
 A maximum of a million files usually takes under a second. Rates so close that reviews really run
 that long take from seconds to many minutes. The whole table is held in memory, at 40 to 220 MB for
-each million files, and it exits with 102 if it can't get that much.
+a million files, and it exits with 102 if it can't get that much.
 
 ## What's proved, and what's tested
 
@@ -106,5 +106,5 @@ Only tested:
 - Reading the options and results, the borderline rate, the warnings, the wording of the report, and
   the rest of the drawing.
 
-Checked on every run: that the rates and risks are in range, that the acceptable rate is the lower
-one, and that the risks add up to under 100%.
+Checked on every run: that the rates, the risks and the maximum are in range, that the acceptable
+rate is the lower one, and that the risks add up to under 100%.

@@ -3,7 +3,7 @@ import io
 import ./assessment { Assessment }
 import ./chart { chart }
 import ./percent { Percent, whole }
-import ./plan { MaxSample, Plan }
+import ./plan { Plan, most_files }
 import ./report { report }
 import ./results { BadLine, read_results }
 import ./review { Finding }
@@ -15,7 +15,7 @@ data Options {
   unacceptable: Percent,                // an error rate that should fail, such as 8%
   reject_risk: Percent,                 // the risk of rejecting a batch at the acceptable rate
   accept_risk: Percent,                 // the risk of accepting a batch at the unacceptable rate
-  max_sample: MaxSample,                // the most files to check
+  max_sample: MaxSampleOption,          // the most files to check
   results: List<Text>,                  // the results so far: . or ok if clean, x or error if not
   results_files: List<cli.FileOrDash>,  // read the results from a file, or - for standard input
   svg: cli.FileOrDash?,                 // save the chart, or with - print it in place of the report
@@ -31,6 +31,30 @@ Options is cli.Cli {
   accept_risk as "--accept-risk RISK",
   max_sample as "--max-sample FILES",
   results_files as "--results-file FILE"
+}
+
+type MaxSampleOption = LongNumber
+  where it.value >= 1, "must be at least 1", it.value <= most_files, "must be at most 1,000,000"
+
+// A whole number of any length. One that's too long for an Int is read as the nearest Int, so that
+// its refusal names the option's own limit. cli would only say that it's out of range.
+data LongNumber { value: Int }
+
+LongNumber is Shown {
+  fn text(self) -> Text { "{@value}" }
+}
+
+LongNumber is FromText {
+  misfit = "has to be an integer"
+
+  fn read(text: Str) -> LongNumber? {
+    value = text.parse_int() catch e {
+      if e == :malformed { return none }
+      if text.starts_with("-") { Int.min_value() } else { Int.max_value() }
+    }
+
+    LongNumber { value }
+  }
 }
 
 fn Options.terms(self) -> Terms {
@@ -91,7 +115,7 @@ fn main() -> u8 {
 
   results = options.findings() catch e { return io.report(2, "when-to-stop: {e}") }
 
-  assessment = Assessment(Plan(options.terms(), options.max_sample), results)
+  assessment = Assessment(Plan(options.terms(), options.max_sample.value), results)
   write_output(assessment, options.svg) catch e { return io.report(1, "when-to-stop: {e}") }
   0
 }

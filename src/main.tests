@@ -30,10 +30,9 @@ fn expect_refusal(options: Str, message: Str) {
 test "terms that make no plan are refused" with scenarios {
   with_tool(() => {
     expect_refusal("--max-sample 0", "--max-sample: must be at least 1")
-    expect_refusal(
-      "--max-sample {Int.max_value()}",
-      "--max-sample: is more than any computer can hold",
-    )
+    expect_refusal("--max-sample -{"9".repeat(30)}", "--max-sample: must be at least 1")
+    expect_refusal("--max-sample {Int.max_value()}", too_many_files)
+    expect_refusal("--max-sample many", "--max-sample has to be an integer")
     expect_refusal("--acceptable 8%", "--acceptable must be below --unacceptable")
     expect_refusal("--reject-risk 90%", "the two risks must add up to under 100%")
     expect_refusal(

@@ -1,8 +1,8 @@
 // The whole-number limits that a reviewer works to, for each number of files up to the maximum.
 import ./wald { Boundary, Line, Terms, Test, one_more_file }
 
-pub type MaxSample = Int
-  where it >= 1, "must be at least 1", it < Size.max_items(), "is more than any computer can hold"
+pub const most_files = 1_000_000
+pub type MaxSample = Int where 1 <= it <= most_files
 
 // Accept with `accept` errors or fewer, and reject with `reject` or more. A limit that no count can
 // reach yet is just outside the possible counts: -1, or one more than the number of files.
@@ -52,7 +52,7 @@ pub fn Plan.new(terms: Terms, max_sample: MaxSample) -> Plan {
 
   wald = Test(terms)
   var limits: List<Limits> = [Limits { accept: -1, reject: 1 }]
-  limits.reserve(max_sample)  // If memory is going to run out, it's kinder to find out at once.
+  limits.reserve(max_sample)
   for before in 0..max_sample { limits.push(next_limits(wald, before + 1, limits[before])) }
   Plan { terms, limits }
 }
