@@ -56,6 +56,9 @@ line's last commas can't be noticed,** and the next result takes its place.
 
 It exits with 0 whatever the verdict is, 2 for bad input, and 1 if it can't write.
 
+An unfinished review says how many clean files would accept the batch, or else that it can't be
+accepted within the maximum sample, or that it can't be accepted or rejected.
+
 The test assumes that files are picked at random from a batch that's much larger than the sample.
 A maximum of a million files usually takes under a second. Rates so close that reviews really run
 that long take from seconds to many minutes. The whole table is held in memory, at 40 to 220 MB for

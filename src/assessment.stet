@@ -51,9 +51,12 @@ fn Assessment.reason(self) -> Text {
     :accepted => "File {last_file} reached the accept limit of {limits.accept.with_commas()}."
     :rejected => "File {last_file} reached the reject limit of {limits.reject.with_commas()}."
     :inconclusive => "The maximum sample was used up before either boundary was reached."
-    :unfinished(some(needed)) => "{needed.with_noun("more clean file")} would accept the batch, "
-      + "at file {(@review.checked + needed).with_commas()}."
-    :unfinished(none) => "The batch can't be accepted within the maximum sample of "
+    :unfinished(:can_accept(needed)) =>
+      "{needed.with_noun("more clean file")} would accept the batch, "
+        + "at file {(@review.checked + needed).with_commas()}."
+    :unfinished(:can_only_reject) => "The batch can't be accepted within the maximum sample of "
       + "{@plan.max_sample().with_noun("file")}, even if the rest are clean."
+    :unfinished(:cannot_decide) => "The batch can't be accepted or rejected within the maximum "
+      + "sample of {@plan.max_sample().with_noun("file")}, whatever the rest show."
   }
 }

@@ -258,7 +258,7 @@ test "a far-off maximum is left off the chart, but the review never is" {
   expect Panel(chart(usual_batch("")), "staircase").last_count() == 150
   expect Panel(chart(usual_batch("", 5_000)), "staircase").last_count() == 72
   long_review = usual_batch((".".repeat(22) + "x").repeat(30), 5_000)
-  expect long_review.review.outcome == :unfinished(some(34))
+  expect long_review.review.outcome == :unfinished(:can_accept(34))
   expect Panel(chart(long_review), "staircase").last_count() >= 724
 }
 

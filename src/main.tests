@@ -89,6 +89,25 @@ test "each outcome is put in words" with scenarios {
   })
 }
 
+test "a review that can reach neither boundary says so, and goes on to the maximum" with scenarios {
+  with_tool(() => {
+    no_verdict = "The batch can't be accepted or rejected within the maximum sample of 20 files, "
+      + "whatever the rest show."
+    expect verdict_of("--max-sample 20 --results {".".repeat(17)}") == """
+      No verdict yet: 0 errors in 17 files
+        The batch can't be accepted within the maximum sample of 20 files, even if the rest are clean.
+      """
+    expect verdict_of("--max-sample 20 --results {".".repeat(18)} --svg chart.svg")
+      == "No verdict yet: 0 errors in 18 files\n  {no_verdict}"
+    expect read_file("chart.svg") is some(svg) and svg.replace("&#39;", "'").count(no_verdict) == 2
+    expect verdict_of("--max-sample 20 --results {".".repeat(18)}x")
+      == "No verdict yet: 1 error in 19 files\n  {no_verdict}"
+    expect verdict_of("--max-sample 20 --results {".".repeat(18)}xx")
+      .starts_with("Stop with no verdict: 2 errors in 20 files")
+    expect verdict_of("--max-sample 1").ends_with("sample of 1 file, whatever the rest show.")
+  })
+}
+
 test "results come from options, a file or standard input" with scenarios {
   with_tool(() => {
     expected = verdict_of("--results ..x.")

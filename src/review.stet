@@ -6,8 +6,11 @@ pub type Finding = clean | error
 pub type Outcome =
   | accepted
   | rejected
-  | inconclusive                    // The sample ran out between the boundaries.
-  | unfinished(clean_needed: Int?)  // It's none if the batch can no longer be accepted.
+  | inconclusive  // The sample ran out between the boundaries.
+  | unfinished(Prospect)
+
+// What further results could still do, within the maximum sample.
+pub type Prospect = can_accept(clean_needed: Int) | can_only_reject | cannot_decide
 
 // Only the first `checked` results count, and `errors` of those are errors.
 pub data Review { checked: Int, errors: Int, outcome: Outcome }
@@ -30,9 +33,9 @@ pub fn review(plan: Plan, results: [Finding]) -> Review {
   claim (result.outcome is :accepted) == (result.errors <= plan.limits[result.checked].accept)
   claim (result.outcome is :rejected) == (result.errors >= plan.limits[result.checked].reject)
   claim if result.outcome is :inconclusive { result.checked == plan.max_sample() }
-  claim if result.outcome is :unfinished(clean_needed) {
+  claim if result.outcome is :unfinished(ahead) {
     result.checked == results.size < plan.max_sample()
-      and clean_needed == clean_files_needed(plan, result.checked, result.errors)
+      and ahead == prospect(plan, result.checked, result.errors)
   }
 
   var checked = 0, errors = 0
@@ -42,13 +45,21 @@ pub fn review(plan: Plan, results: [Finding]) -> Review {
     if errors >= limits.reject { return Review { checked, errors, outcome: :rejected } }
     if checked == plan.max_sample() { return Review { checked, errors, outcome: :inconclusive } }
     if checked == results.size {
-      clean_needed = clean_files_needed(plan, checked, errors)
-      return Review { checked, errors, outcome: :unfinished(clean_needed) }
+      return Review { checked, errors, outcome: :unfinished(prospect(plan, checked, errors)) }
     }
 
     if results[checked] == :error { errors += 1 }
     checked += 1
   }
+}
+
+fn prospect(plan: Plan, checked: Int, errors: Int) -> Prospect {
+  if clean_files_needed(plan, checked, errors) is some(needed) { return :can_accept(needed) }
+
+  // A limit never climbs faster than a run of errors does, so the last file is their best chance.
+  last = plan.max_sample()
+  most_errors = errors + (last - checked)
+  if most_errors >= plan.limits[last].reject { :can_only_reject } else { :cannot_decide }
 }
 
 fn clean_files_needed(plan: Plan, checked: Int, errors: Int) -> Int? {
@@ -94,16 +105,16 @@ pub proof fn later_results_change_nothing(plan: Plan, results: [Finding], so_far
 // If they were told that it can't be accepted, it never is.
 pub proof fn no_fewer_files_will_do(plan: Plan, results: [Finding], so_far: Size) {
   require so_far <= results.size
-  claim if review(plan, results[..so_far]).outcome is :unfinished(clean_needed)
+  claim if review(plan, results[..so_far]).outcome is :unfinished(ahead)
       and review(plan, results).outcome is :accepted {
-    clean_needed is some(needed) and review(plan, results).checked >= so_far + needed
+    ahead is :can_accept(needed) and review(plan, results).checked >= so_far + needed
   }
 }
 
 pub proof fn the_clean_files_will_do(plan: Plan, results: [Finding], so_far: Size, needed: Size) {
   require so_far + needed == results.size
   require every at in so_far..results.size { results[at] == :clean }
-  claim if review(plan, results[..so_far]).outcome == :unfinished(needed) {
+  claim if review(plan, results[..so_far]).outcome == :unfinished(:can_accept(needed)) {
     review(plan, results).outcome is :accepted
   }
 }

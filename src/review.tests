@@ -6,9 +6,12 @@ fn usual_review(results: Str, max_sample: Int = 150) -> Review {
   review(Plan(terms_of("2% 8% 5% 10%"), max_sample), findings(results))
 }
 
-expect usual_review("") == Review { checked: 0, errors: 0, outcome: :unfinished(36) }
-expect usual_review("..x..") == Review { checked: 5, errors: 1, outcome: :unfinished(54) }
-expect usual_review(".".repeat(35)).outcome == :unfinished(1)
+expect usual_review("") == Review { checked: 0, errors: 0, outcome: :unfinished(:can_accept(36)) }
+
+expect usual_review("..x..")
+  == Review { checked: 5, errors: 1, outcome: :unfinished(:can_accept(54)) }
+
+expect usual_review(".".repeat(35)).outcome == :unfinished(:can_accept(1))
 
 test "results after a verdict aren't counted" {
   expect usual_review(".".repeat(36) + "x".repeat(50))
@@ -18,12 +21,21 @@ test "results after a verdict aren't counted" {
 }
 
 test "the last file of the sample can still decide, and the next can't" {
-  expect usual_review("", 36).outcome == :unfinished(36)
-  expect usual_review("", 35).outcome == :unfinished(none)
+  expect usual_review("", 36).outcome == :unfinished(:can_accept(36))
+  expect usual_review("", 35).outcome == :unfinished(:can_only_reject)
   expect usual_review(".".repeat(36), 36).outcome == :accepted
   expect usual_review("xxx", 3).outcome == :rejected
   expect usual_review(".".repeat(36), 35)
     == Review { checked: 35, errors: 0, outcome: :inconclusive }
+}
+
+test "rejection is possible for as long as errors could reach its limit, even at the last file" {
+  expect usual_review(".".repeat(17), 20).outcome == :unfinished(:can_only_reject)
+  expect usual_review(".".repeat(18), 20).outcome == :unfinished(:cannot_decide)
+  expect usual_review(".".repeat(17) + "xx", 20).outcome == :unfinished(:can_only_reject)
+
+  // The limit rises from 3 to 4 at file 24, which is too soon for these errors.
+  expect usual_review(".".repeat(21) + "xx", 24).outcome == :unfinished(:cannot_decide)
 }
 
 // Works from the likelihood ratio, with no table of limits. It's none until the review ends.
@@ -43,12 +55,18 @@ fn model_review(terms: Terms, max_sample: Int, results: [Finding]) -> Review {
   if model_end(terms, max_sample, results) is some(ended) { return ended }
   all_clean = model_end(terms, max_sample, results + List.filled(max_sample, Finding.clean))
     else panic("the sample runs out")
+  all_errors = model_end(terms, max_sample, results + List.filled(max_sample, Finding.error))
+    else panic("the sample runs out")
+  ahead: Prospect = match (all_clean.outcome, all_errors.outcome) {
+    (:accepted, _) => :can_accept(all_clean.checked - results.size)
+    (_, :rejected) => :can_only_reject
+    else => :cannot_decide
+  }
+
   Review {
     checked: results.size,
     errors: results.count(finding => finding == :error),
-    outcome: :unfinished(
-      if all_clean.outcome is :accepted { all_clean.checked - results.size } else { none }
-    ),
+    outcome: :unfinished(ahead),
   }
 }
 

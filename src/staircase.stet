@@ -32,7 +32,7 @@ pub fn staircase_panel(assessment: Assessment, area: Area) -> Html {
     ("boundary reject", "Reject line"),
     ("limit", "Whole-number limit, and the files that it holds for"),
   ]
-  if review.outcome is :unfinished(some(_)) { key.push(("ahead", "Shortest way to accept")) }
+  if review.outcome is :unfinished(:can_accept(_)) { key.push(("ahead", "Shortest way to accept")) }
 
   var layers: List<Html> = [
     zone(plot, :accept, plan.line(:accept)),
@@ -56,7 +56,7 @@ pub fn staircase_panel(assessment: Assessment, area: Area) -> Html {
 // It always takes in the review, its way to acceptance, and the first chance of each verdict.
 fn files_shown(assessment: Assessment) -> Int {
   claim assessment.review.checked <= result <= assessment.plan.max_sample()
-  claim if assessment.review.outcome is :unfinished(some(needed)) {
+  claim if assessment.review.outcome is :unfinished(:can_accept(needed)) {
     assessment.review.checked + needed <= result
   }
 
@@ -69,7 +69,7 @@ fn files_shown(assessment: Assessment) -> Int {
 
   plan = assessment.plan
   review = assessment.review
-  ahead = if review.outcome is :unfinished(some(needed)) { needed } else { 0 }
+  ahead = if review.outcome is :unfinished(:can_accept(needed)) { needed } else { 0 }
   both_in_reach = max(files_to_reach(plan, :accept), files_to_reach(plan, :reject))
   of_interest = max(max(review.checked + ahead, both_in_reach), 10)
   if plan.max_sample() <= 5 * of_interest { plan.max_sample() } else { 2 * of_interest }
@@ -201,7 +201,7 @@ fn steps(plot: Plot, assessment: Assessment) -> Html {
 }
 
 fn way_ahead(plot: Plot, review: Review) -> Html {
-  :unfinished(some(needed)) = review.outcome else return ""
+  :unfinished(:can_accept(needed)) = review.outcome else return ""
   start = plot.point(F64(review.checked), F64(review.errors))
   goal = plot.point(F64(review.checked + needed), F64(review.errors))
   "{line("ahead", [start, goal])}{dot("goal", goal, 6)}"
