@@ -71,6 +71,8 @@ Proved, for any plan's table of limits and any results:
 - The verdict comes at the first limit that's reached, and later results never change it.
 - The number of clean files that you're told would accept the batch does accept it, and no results
   accept it sooner. If you're told that it can't be accepted, no results accept it.
+- An unfinished review is found to have no verdict left exactly when no further results could
+  accept or reject it. Choosing the sentence that says so is only tested.
 - Turning a clean file into an error never gains an acceptance or avoids a rejection.
 - No batch is rejected without an error, or accepted without a file being checked.
 - No count both accepts and rejects, and checking another file never lowers a limit.
@@ -106,8 +108,11 @@ Only tested:
 - The chances and the workload. They're floating-point sums, which are compared with reviews of
   every possible short batch, with a model that works backward from up to 2,000 files, and with a
   closed form and a few exact figures for long plans. The curves are read back from the SVG.
-- Reading the options and results, the borderline rate, the warnings, the wording of the report, and
-  the rest of the drawing.
+- That every result outside a comment is read in its place, or the input is refused. The tests
+  compare every text of up to six marks, commas, spaces and so on with a model, and try generated
+  sheets with gaps, and a spreadsheet's error values.
+- Reading the options, the borderline rate, the warnings, the wording of the report, and the rest of
+  the drawing.
 
 Checked on every run: that the rates, the risks and the maximum are in range, that the acceptable
 rate is the lower one, and that the risks add up to under 100%.

@@ -41,6 +41,8 @@ pub type Plan {
     @limits[files - 1].accept <= @limits[files].accept
       and @limits[files - 1].reject <= @limits[files].reject
   }
+  // Nor does it raise the reject limit by more than one.
+  claim every files in 1..@limits.size { @limits[files].reject <= @limits[files - 1].reject + 1 }
   // Every row is Wald's for the plan's own terms, unless rounding misjudges a count.
   claim if rounds_safely(@terms, @limits.size - 1) {
     every files, limits in @limits { limits.are_walds(@terms, files) }

@@ -56,7 +56,7 @@ pub fn review(plan: Plan, results: [Finding]) -> Review {
 fn prospect(plan: Plan, checked: Int, errors: Int) -> Prospect {
   if clean_files_needed(plan, checked, errors) is some(needed) { return :can_accept(needed) }
 
-  // A limit never climbs faster than a run of errors does, so the last file is their best chance.
+  // A run of errors keeps pace with the reject limit, so the last file is its best chance.
   last = plan.max_sample()
   most_errors = errors + (last - checked)
   if most_errors >= plan.limits[last].reject { :can_only_reject } else { :cannot_decide }
@@ -116,6 +116,23 @@ pub proof fn the_clean_files_will_do(plan: Plan, results: [Finding], so_far: Siz
   require every at in so_far..results.size { results[at] == :clean }
   claim if review(plan, results[..so_far]).outcome == :unfinished(:can_accept(needed)) {
     review(plan, results).outcome is :accepted
+  }
+}
+
+// If the reviewer was told that no verdict can come, none does, whatever the later results are.
+pub proof fn no_verdict_comes(plan: Plan, results: [Finding], so_far: Size) {
+  require so_far <= results.size
+  claim if review(plan, results[..so_far]).outcome == :unfinished(:cannot_decide) {
+    review(plan, results).outcome is not :accepted | :rejected
+  }
+}
+
+// If they were only told that it can't be accepted, errors in the rest of the sample reject it.
+pub proof fn errors_will_reject(plan: Plan, results: [Finding], so_far: Size) {
+  require so_far <= results.size, results.size == plan.max_sample()
+  require every at in so_far..results.size { results[at] == :error }
+  claim if review(plan, results[..so_far]).outcome == :unfinished(:can_only_reject) {
+    review(plan, results).outcome is :rejected
   }
 }
 
