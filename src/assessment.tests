@@ -5,7 +5,7 @@ import ./wald { Boundary }
 // the way, it checks what the reviewer is told of each unfinished review.
 fn explore(plan: Plan, marks: Str) -> List<Boundary> {
   if model_boundary(plan.terms, marks.size, marks.count("x")) is some(verdict) { return [verdict] }
-  if marks.size == plan.max_sample() { return [] }
+  if marks.size >= plan.max_sample() { return [] }
 
   verdicts = explore(plan, "{marks}.") + explore(plan, "{marks}x")
   told = Assessment(plan, findings(marks)).explanation().join(" ")

@@ -108,6 +108,17 @@ test "a review that can reach neither boundary says so, and goes on to the maxim
   })
 }
 
+test "the forecasts still run to the maximum once no verdict can come" with scenarios {
+  with_tool(() => {
+    run = run_command("{usual_plan} --max-sample 20 --results {".".repeat(each(17, 18))}")
+    expect run.stdout.contains("""
+        acceptable, 2%       0.0%    0.7%       99.3%           20.0              20
+        borderline, 4.36%    0.0%    5.4%       94.6%           19.7              20
+        unacceptable, 8%     0.0%   21.2%       78.8%           18.8              20
+      """)
+  })
+}
+
 test "results come from options, a file or standard input" with scenarios {
   with_tool(() => {
     expected = verdict_of("--results ..x.")
