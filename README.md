@@ -61,7 +61,7 @@ accepted within the maximum sample, or that it can't be accepted or rejected.
 
 The test assumes that files are picked at random from a batch that's much larger than the sample.
 A maximum of a million files usually takes under a second. Rates so close that reviews really run
-that long take from seconds to many minutes. The whole table is held in memory, at 40 to 220 MB for
+that long take from seconds to many minutes. The whole table is held in memory, at 40 to 280 MB for
 a million files, and it exits with 102 if it can't get that much.
 
 ## What's proved, and what's tested
