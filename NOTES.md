@@ -7,17 +7,24 @@ None.
 ## Rules that must always hold
 
 1. My verdict comes at the first boundary that my results reach, and later results never change it.
-2. The limits that I'm given are Wald's, even when a count lands exactly on a line.
+2. The limits that I'm given are Wald's, even when a count lands exactly on a line. A closing rule
+   changes them only where its own verdict is already certain.
 3. The printed limits agree with the drawn boundaries at every step.
 4. If I'm told that so many more clean files will get the batch accepted, they will, and no fewer
    would. If I'm told that acceptance is out of reach, it is.
 5. Finding an error never helps a batch, and a batch with no errors is never rejected.
 6. The chances and the workload that I'm shown are those of the very plan that I follow, with its
-   whole-number limits and its maximum sample.
+   whole-number limits, its maximum sample and any closing rule.
 7. I'm told that an unfinished review can't be accepted or rejected exactly when no further results
    could do either.
 8. Every result that I write outside a comment is read, in its place, or my input is refused. A
    spreadsheet's error value, such as `#N/A`, never starts a comment.
+9. With a closing rule, every review has a verdict by the maximum sample. It comes at the first file
+   where it's certain, and is the one that I'd get by checking on to Wald's line or the maximum.
+10. A closing rule never reverses a verdict that Wald's lines give the same results, and never makes
+    a review longer.
+11. If I'm told that a maximum sample keeps both risks, running it with `--close auto` gives no
+    warning, and no smaller maximum would do.
 
 ## Other rules that a user would notice
 
@@ -41,8 +48,14 @@ None.
   risks are alike. If they aren't, the workload panel shows a higher peak elsewhere.
 - There's a warning if a real risk is above the one asked for, which Wald's lines allow, and if over
   10% of reviews at either given rate would have no verdict.
+- `--close` takes `auto` in small letters only. A number that isn't allowed is refused after the
+  results are read, so a mistake in them is reported first.
+- The line about what maximum would do is in the report, and not in the chart. With `--close N` it
+  may name the very maximum that was given, where `auto` would choose another number. A maximum above
+  the one that it names needn't keep both risks.
 - The main panel stops short of a maximum that's far beyond the review, and its caption says so. The
-  printed limits always run to the maximum.
+  printed limits always run to the maximum. A closing rule's bends may then be off the chart.
+- The closing rule's parts of the boundaries are dashed, and the key names each only if it's drawn.
 - A line that no results can reach within the maximum sample may be off the chart.
 - The staircase's risers lean across one file, so that it never touches a line without a verdict.
   That's true of the middle of its stroke. In a near miss, the strokes themselves may overlap, and
