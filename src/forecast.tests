@@ -1,4 +1,4 @@
-import ./helpers { lengthy_terms, likely_terms, terms_of, varied_terms }
+import ./helpers { closed_plan, closed_plans, lengthy_terms, likely_terms, terms_of, varied_terms }
 import ./review { Finding, Outcome, review }
 import ./wald { Terms }
 
@@ -102,6 +102,21 @@ test "a forecast for thousands of files matches one that's worked backward" {
 test "it does for a likely plan at any rate up to 10%" (seed: u64, size: u8, part: u8) {
   plan = Plan(likely_terms(seed), 200 + 7 * Int(size))
   rate = 0.1 * F64(part) / 255.0
+  expect_near(forecast(plan, rate), by_working_back(plan, rate))
+}
+
+test "a closed plan's forecast matches every possible batch, and leaves none without a verdict" {
+  for plan in closed_plans(Plan(terms_of(each(varied_terms)), each(1, 2, 9))) {
+    for rate in [0.0, 0.03, 0.5, 0.9, 1.0] {
+      expect_near(forecast(plan, rate), by_enumeration(plan, rate))
+      expect forecast(plan, rate).inconclusive == 0.0
+    }
+  }
+}
+
+test "a long closed plan's matches one that's worked backward" (seed: u64, size: u8, choice: u8) {
+  plan = closed_plan(Plan(likely_terms(seed), 20 + 3 * Int(size)), choice)
+  rate = plan.line(:accept).slope
   expect_near(forecast(plan, rate), by_working_back(plan, rate))
 }
 

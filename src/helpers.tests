@@ -74,6 +74,18 @@ pub fn long_results(plan: Plan, seed: u64, rate: F64, lingering: Int, size: Int)
   results
 }
 
+// Returns the plan under each closing rule that it allows, from the smallest number up.
+pub fn closed_plans(wald: Plan) -> List<Plan> {
+  allowed = wald.closing_numbers(wald.max_sample())
+  List.filled_by(allowed.most - allowed.least + 1, above => wald.closed(allowed.least + above))
+}
+
+// Returns one of those, for any `choice`.
+pub fn closed_plan(wald: Plan, choice: u8) -> Plan {
+  allowed = wald.closing_numbers(wald.max_sample())
+  wald.closed(allowed.least + choice % (allowed.most - allowed.least + 1))
+}
+
 const certain = 100_000_000
 
 fn number(value: Int) -> Nat { Nat.from_u64(u64(value)) }

@@ -26,6 +26,7 @@ pub spec fn rounds_safely(terms: Terms, max_sample: Int) -> Bool {
 pub type Plan {
   pub readonly terms: Terms,
   pub readonly limits: List<Limits>,  // Indexed by the number of files checked, from 0.
+  pub readonly closing: Int?,  // The most errors that the closing rule accepts, if there's one.
 }
   claim @limits.size >= 2
   // The whole table is held in memory, and never runs past a million files.
@@ -43,20 +44,22 @@ pub type Plan {
   }
   // Nor does it raise the reject limit by more than one.
   claim every files in 1..@limits.size { @limits[files].reject <= @limits[files - 1].reject + 1 }
-  // Every row is Wald's for the plan's own terms, unless rounding misjudges a count.
-  claim if rounds_safely(@terms, @limits.size - 1) {
+  // With no closing rule, every row is Wald's for the plan's own terms, unless rounding misjudges a
+  // count.
+  claim if @closing is none and rounds_safely(@terms, @limits.size - 1) {
     every files, limits in @limits { limits.are_walds(@terms, files) }
   }
 
 pub fn Plan.new(terms: Terms, max_sample: MaxSample) -> Plan {
   claim result.max_sample() == max_sample
   claim result.terms == terms and result.limits.size == max_sample + 1
+  claim result.closing is none
 
   wald = Test(terms)
   var limits: List<Limits> = [Limits { accept: -1, reject: 1 }]
   limits.reserve(max_sample)
   for before in 0..max_sample { limits.push(next_limits(wald, before + 1, limits[before])) }
-  Plan { terms, limits }
+  Plan { terms, limits, closing: none }
 }
 
 // The lines climb by less than one error a file, so each limit either stays or goes up by one.
@@ -85,6 +88,33 @@ proof fn only_two_counts_are_in_doubt(terms: Terms, files: Int, previous: Limits
     if errors < files { one_more_file(terms, files - 1, errors) }
     if errors > 0 { one_more_file(terms, files - 1, errors - 1) }
   }
+}
+
+pub data ClosingNumbers { least: Int, most: Int }
+
+pub fn ClosingNumbers.has(self, number: Int) -> Bool { @least <= number <= @most }
+
+// Returns the closing numbers that are allowed if the sample ends after that many files. Any other
+// would overrule one of Wald's lines, or decide the batch before its first file.
+pub fn Plan.closing_numbers(self, files: Int) -> ClosingNumbers {
+  require @closing is none, 1 <= files <= @max_sample()
+
+  ClosingNumbers {
+    least: @limit(:accept, files) else 0,
+    most: (@limit(:reject, files) else files) - 1,
+  }
+}
+
+// Adds a closing rule, whose verdict is given as soon as the remaining files can't change it.
+pub fn Plan.closed(self, number: Int) -> Plan {
+  require @closing is none, @closing_numbers(@max_sample()).has(number)
+
+  limits = List.filled_by(@limits.size, files => Limits {
+    accept: max(@limits[files].accept, number - (@max_sample() - files)),
+    reject: min(@limits[files].reject, number + 1),
+  })
+
+  Plan { terms: @terms, limits, closing: number }
 }
 
 pub fn Plan.max_sample(self) -> Int { @limits.size - 1 }

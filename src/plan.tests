@@ -58,3 +58,12 @@ test "every row is the model's, for thousands of files" {
 test "every row of a likely plan is the model's" (seed: u64) {
   for boundary in Boundary.all { expect_model_edge(likely_terms(seed), 1_000, boundary) }
 }
+
+test "the closing numbers run from Wald's accept limit to just below his reject limit" {
+  plan = Plan(terms_of("2% 8% 5% 10%"), 150)
+  expect plan.closing_numbers(150) == ClosingNumbers { least: 4, most: 8 }
+  expect plan.closing_numbers(35) == ClosingNumbers { least: 0, most: 3 }
+  expect plan.closing_numbers(3) == ClosingNumbers { least: 0, most: 2 }
+  expect plan.closing_numbers(2) == ClosingNumbers { least: 0, most: 1 }
+  expect plan.closing_numbers(1) == ClosingNumbers { least: 0, most: 0 }
+}

@@ -83,6 +83,7 @@ fn clean_files_needed(plan: Plan, checked: Int, errors: Int) -> Int? {
 
 // The first rule again, by the terms that the reviewer gave and with no table in between.
 pub proof fn the_verdict_is_walds(plan: Plan, results: [Finding], ended: Review) {
+  require plan.closing is none
   require ended == review(plan, results), rounds_safely(plan.terms, plan.max_sample())
   claim (ended.outcome is :accepted) == plan.terms.accepts(ended.checked, ended.errors)
   claim (ended.outcome is :rejected) == plan.terms.rejects(ended.checked, ended.errors)

@@ -1,4 +1,4 @@
-import ./helpers { findings, model_boundary, terms_of, varied_terms }
+import ./helpers { closed_plans, findings, model_boundary, terms_of, varied_terms }
 import ./wald { Terms }
 
 // It accepts 0 errors from 36 files and 4 from 128, and rejects 3 errors up to 23 files.
@@ -76,4 +76,42 @@ test "a review agrees with the model" (results: List<Finding>, size: u8) {
     terms = terms_of(text)
     expect review(Plan(terms, max_sample), results) == model_review(terms, max_sample, results)
   }
+}
+
+// Returns every verdict that could come of checking on from here to Wald's line or the maximum, by
+// trying all further results on the model. The review has to end just when there's only one.
+fn verdicts_from(plan: Plan, number: Int, marks: Str) -> List<Outcome> {
+  errors = marks.count("x")
+  var verdicts: List<Outcome> = match model_boundary(plan.terms, marks.size, errors) {
+    some(:accept) => [:accepted]
+    some(:reject) => [:rejected]
+    none if marks.size == plan.max_sample() => [
+      if errors <= number { :accepted } else { :rejected },
+    ]
+    none => verdicts_from(plan, number, "{marks}.") + verdicts_from(plan, number, "{marks}x")
+  }
+
+  verdicts.dedup()
+  outcome = review(plan, findings(marks)).outcome
+  expect if verdicts is [certain] {
+    outcome == certain
+  } else {
+    outcome is :unfinished(:can_accept(_))
+  }
+
+  verdicts
+}
+
+fn expect_verdicts_when_certain(wald: Plan) {
+  for plan in closed_plans(wald) {
+    _ = verdicts_from(plan, plan.closing else panic("it's closed"), "")
+  }
+}
+
+test "a closing rule gives the verdict of checking on, at the first file where it's certain" {
+  expect_verdicts_when_certain(Plan(terms_of(each(varied_terms)), each(1..=8)))
+}
+
+test "it does for any terms" (terms: Terms, size: u8) {
+  expect_verdicts_when_certain(Plan(terms, 1 + size % 6))
 }
