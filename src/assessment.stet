@@ -4,6 +4,7 @@ import ./outlook { Outlook, borderline_rate }
 import ./percent { Percent }
 import ./plan { Plan }
 import ./review { Finding, Review, review }
+import ./wald { Boundary }
 
 pub type Assessment {
   pub readonly plan: Plan,
@@ -46,10 +47,9 @@ pub fn Assessment.explanation(self) -> List<Text> {
 
 fn Assessment.reason(self) -> Text {
   limits = @plan.limits[@review.checked]
-  last_file = @review.checked.with_commas()
   match @review.outcome {
-    :accepted => "File {last_file} reached the accept limit of {limits.accept.with_commas()}."
-    :rejected => "File {last_file} reached the reject limit of {limits.reject.with_commas()}."
+    :accepted => @limit_reached(:accept, limits.accept)
+    :rejected => @limit_reached(:reject, limits.reject)
     :inconclusive => "The maximum sample was used up before either boundary was reached."
     :unfinished(:can_accept(needed)) =>
       "{needed.with_noun("more clean file")} would accept the batch, "
@@ -59,4 +59,14 @@ fn Assessment.reason(self) -> Text {
     :unfinished(:cannot_decide) => "The batch can't be accepted or rejected within the maximum "
       + "sample of {@plan.max_sample().with_noun("file")}, whatever the rest show."
   }
+}
+
+fn Assessment.limit_reached(self, boundary: Boundary, limit: Int) -> Text {
+  is_closed = @plan.is_between_lines(@review.checked, @review.errors)
+  "File {@review.checked.with_commas()} reached the {boundary.name} limit of {limit.with_commas()}"
+    + if is_closed { ", under the closing rule." } else { "." }
+}
+
+pub fn closing_text(number: Int) -> Text {
+  "accept with at most {number.with_noun("error")}, otherwise reject"
 }

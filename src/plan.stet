@@ -121,6 +121,20 @@ pub fn Plan.max_sample(self) -> Int { @limits.size - 1 }
 
 pub fn Plan.line(self, boundary: Boundary) -> Line { Test(@terms).line(boundary) }
 
+// Returns the line that the closing rule's verdict is certain on or beyond.
+pub fn Plan.closing_line(self, boundary: Boundary) -> Line? {
+  number = try @closing
+  match boundary {
+    :accept => Line { slope: 1.0, intercept: F64(number - @max_sample()) }
+    :reject => Line { slope: 0.0, intercept: F64(number + 1) }
+  }
+}
+
+// A count that's at a limit and still between the lines is decided by the closing rule.
+pub fn Plan.is_between_lines(self, files: Int, errors: Int) -> Bool {
+  Test(@terms).boundary_at(files, errors) is none
+}
+
 // Returns none if no count can reach the boundary after that many files.
 pub fn Plan.limit(self, boundary: Boundary, files: Int) -> Int? {
   // A reviewer who goes by this number decides every count just as the table does.

@@ -1,5 +1,5 @@
 // The report that the command prints.
-import ./assessment { Assessment }
+import ./assessment { Assessment, closing_text }
 import ./outlook { Outlook, borderline_rate, chance_text }
 import ./plan { Plan, stretches }
 
@@ -20,13 +20,18 @@ fn verdict_section(assessment: Assessment) -> Text {
 
 fn plan_section(plan: Plan) -> Text {
   terms = plan.terms
-  """
+  var text = """
     The plan
       Acceptable error rate:    {terms.acceptable} (risk of rejecting: {terms.reject_risk})
       Unacceptable error rate:  {terms.unacceptable} (risk of accepting: {terms.accept_risk})
       Maximum sample:           {plan.max_sample().with_noun("file")}
 
     """
+  if plan.closing is some(number) {
+    text.add("  Closing rule:             {closing_text(number)}\n")
+  }
+
+  text
 }
 
 fn outlook_section(plan: Plan, outlook: Outlook) -> Text {
