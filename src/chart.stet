@@ -1,12 +1,13 @@
 // The whole picture, as an SVG file.
 import markup
-import ./assessment { Assessment }
+import ./assessment { Assessment, closing_text }
 import ./curves { Curves }
 import ./drawing { Area, Point, label }
 import ./staircase { staircase_panel, tone }
 import ./wald { Terms }
 
 const style: Html = embed "style.html"
+const closing_style: Html = embed "closing_style.html"
 
 const width = 1000
 const left = 70.0
@@ -22,17 +23,22 @@ pub fn chart(assessment: Assessment) -> Text {
     ),
     label("explanation", Point { x: left, y: 77.0 }, explanation),
     label("terms", Point { x: left, y: 100.0 }, terms_text(assessment.plan.terms)),
-    staircase_panel(assessment, Area { left, top: 184.0, width: 890.0, height: 370.0 }),
-    curves.acceptance_panel(assessment, Area { left, top: 680.0, width: 405.0, height: 230.0 }),
-    curves.workload_panel(assessment, Area {
-      left: 555.0,
-      top: 680.0,
-      width: 405.0,
-      height: 230.0,
-    }),
   ]
 
-  var height = 980
+  var top = 184
+  if assessment.plan.closing is some(number) {
+    rule = "Closing rule: at file {assessment.plan.max_sample().with_commas()}, "
+      + "{closing_text(number)}. A review stops as soon as that verdict is certain."
+    parts.extend([closing_style, label("terms", Point { x: left, y: 120.0 }, rule)])
+    top += 20
+  }
+
+  companion = Area { left, top: F64(top + 496), width: 405.0, height: 230.0 }
+  parts.push(staircase_panel(assessment, Area { left, top: F64(top), width: 890.0, height: 370.0 }))
+  parts.push(curves.acceptance_panel(assessment, companion))
+  parts.push(curves.workload_panel(assessment, Area { ..companion, left: 555.0 }))
+
+  var height = top + 796
   for warning in assessment.outlook.warnings(assessment.plan.terms) {
     parts.push(label("warning", Point { x: left, y: F64(height + 2) }, "Warning: {warning}"))
     height += 22

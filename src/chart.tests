@@ -1,4 +1,7 @@
-import ./helpers { findings, lengthy_terms, likely_terms, long_results, terms_of, varied_terms }
+import ./helpers {
+  closed_plan, closed_plans, findings, lengthy_terms, likely_terms, long_results, terms_of,
+  varied_terms,
+}
 import ./picture { Panel }
 import ./plan { Plan }
 import ./report { report }
@@ -30,13 +33,31 @@ fn marked_limit(marks: [List<(Int, Int)>], files: Int) -> Int? {
   mark[0].1
 }
 
-// Each label is at the middle of a mark, and names just the files that the table gives its limit.
+// Returns a boundary's points: those of Wald's line, and then the closing rule's.
+fn drawn_boundary(panel: Panel, boundary: Boundary) -> List<(F64, F64)> {
+  pieces = panel.shapes("boundary {boundary.name}") + panel.shapes("closing {boundary.name}")
+  pieces.flat_map(points => points)
+}
+
+// Where the boundary climbs one error a file, its height is blurred by a position's width too.
+fn boundary_blur(panel: Panel, climb: [List<(F64, F64)>], files: Int) -> F64 {
+  is_climbing = climb.any(ends => F64(files) >= ends[0].0 - panel.width_blur())
+  panel.height_blur() + if is_climbing { panel.width_blur() } else { 0.0 }
+}
+
+// Each label is at the middle of a mark, or just after one that's on the closing rule's climb. It
+// names just the files that the table gives its limit.
 fn expect_true_labels(panel: Panel, boundary: Boundary, printed: [Int?]) {
   marks = panel.counts("limit {boundary.name}")
+  climb = panel.shapes("closing accept")
   for (text, across) in panel.labels("span {boundary.name}") {
-    mark = marks.first_where(
-      ends => across.is_near(F64(ends[0].0 + ends[1].0) / 2.0, panel.width_blur())
-    ) else panic("the label has no mark")
+    mark = marks.first_where(ends => {
+      middle = F64(ends[0].0 + ends[1].0) / 2.0
+      is_on_climb =
+        boundary == :accept and climb.any(line => middle >= line[0].0 - panel.width_blur())
+      across.is_near(middle, panel.width_blur()) or (is_on_climb and middle < across < middle + 0.6)
+    }) else panic("the label has no mark")
+
     holds = (printed.find(mark[0].1), printed.find_last_where(limit => limit == mark[0].1))
     named = text.split_text("–").filter_map(count_of).map(files => files - 1)
     expect (named.first(), named.last()) == holds
@@ -55,8 +76,8 @@ fn expect_agreement(assessment: Assessment) {
 
   panel = Panel(chart(assessment), "staircase")
   blur = panel.height_blur()
-  accept_line = panel.shapes("boundary accept").flat_map(points => points)
-  reject_line = panel.shapes("boundary reject").flat_map(points => points)
+  climb = panel.shapes("closing accept")
+  (accept_line, reject_line) = (drawn_boundary(panel, :accept), drawn_boundary(panel, :reject))
   (accept_marks, reject_marks) = (panel.counts("limit accept"), panel.counts("limit reject"))
   expect_true_labels(panel, :accept, limits.map(row => row.0))
   expect_true_labels(panel, :reject, limits.map(row => row.1))
@@ -73,9 +94,10 @@ fn expect_agreement(assessment: Assessment) {
     // Each limit is the nearest count that's on its line or beyond it.
     lower = panel.height_at(accept_line, F64(files))
     upper = panel.height_at(reject_line, F64(files))
+    lower_blur = boundary_blur(panel, climb, files)
     match accept {
-      some(errors) => expect lower is some(at) and -blur < at - F64(errors) < 1.0 + blur
-      none => expect lower is none or lower is some(at) and at < blur
+      some(errors) => expect lower is some(at) and -lower_blur < at - F64(errors) < 1.0 + lower_blur
+      none => expect lower is none or lower is some(at) and at < lower_blur
     }
 
     match reject {
@@ -207,7 +229,8 @@ fn expect_staircase(assessment: Assessment) {
 
 // Both are straight from one file to the next, so they can't meet in between and part again.
 fn expect_touch_only_at_verdict(panel: Panel, boundary: Boundary, told: Told, errors_after: [Int]) {
-  edge = panel.shapes("boundary {boundary.name}").flat_map(points => points)
+  edge = drawn_boundary(panel, boundary)
+  climb = if boundary == :accept { panel.shapes("closing accept") } else { [] }
   marks = panel.counts("limit {boundary.name}")
   for files in 0..=told.files {
     errors = errors_after[files]
@@ -217,7 +240,8 @@ fn expect_touch_only_at_verdict(panel: Panel, boundary: Boundary, told: Told, er
     expect (marked_limit(marks, files) == errors) == is_verdict
     if panel.height_at(edge, F64(files)) is some(height) {
       beyond = if boundary == :accept { height - F64(errors) } else { F64(errors) - height }
-      expect if is_verdict { beyond > -panel.height_blur() } else { beyond < panel.height_blur() }
+      blur = boundary_blur(panel, climb, files)
+      expect if is_verdict { beyond > -blur } else { beyond < blur }
     } else {
       expect not is_verdict
     }
@@ -279,4 +303,77 @@ test "the caption says whether the maximum is shown" {
 test "a chart with no boundary in reach says so" {
   expect chart(usual_batch("", 2)).contains("No results can reach a boundary")
   expect not chart(usual_batch("", 3)).contains("No results can reach a boundary")
+}
+
+fn expect_closed_chart(assessment: Assessment) {
+  expect_agreement(assessment)
+  expect_staircase(assessment)
+
+  // Each zone is shaded right up to its boundary, and the boundary has no gap at its bend.
+  panel = Panel(chart(assessment), "staircase")
+  for boundary in Boundary.all {
+    edge = drawn_boundary(panel, boundary)
+    expect panel.shapes("zone {boundary.name}")[0][..edge.size] == edge
+    if edge is [_, before, after, _] {
+      expect before.0 == after.0 and before.1.is_near(after.1, panel.height_blur())
+    }
+  }
+}
+
+test "the limits, the boundaries and the staircase agree under a closing rule" {
+  max_sample = each(1, 2, 6, 19)
+  for plan in closed_plans(Plan(terms_of(each(varied_terms)), max_sample)) {
+    for course in Course.all {
+      expect_closed_chart(long_batch(plan, course, max_sample - 2, max_sample))
+    }
+  }
+}
+
+test "they do for any terms" (terms: Terms, size: u8, choice: u8, results: List<Finding>) {
+  expect_closed_chart(Assessment(closed_plan(Plan(terms, 1 + Int(size)), choice), results))
+}
+
+test "they do for a likely batch" (batch: LikelyBatch, choice: u8) {
+  open = batch.assessment()
+  expect_closed_chart(Assessment(closed_plan(open.plan, choice), open.results))
+}
+
+fn closed_chart(terms: Str, max_sample: Int, number: Int) -> Text {
+  chart(Assessment(Plan(terms_of(terms), max_sample).closed(number), []))
+}
+
+test "a closing rule is stated, levels the reject boundary off and makes the accept one climb" {
+  svg = closed_chart("2% 8% 5% 10%", 150, 6)
+  expect svg.contains(">Closing rule: at file 150, accept with at most 6 errors, otherwise reject.")
+
+  // The lines of this plan are at half the files, less one or plus one.
+  panel = Panel(closed_chart("25% 75% 10% 10%", 20, 10), "staircase")
+  expect panel.counts("closing reject").is_empty()
+  expect panel.counts("closing accept") == [[(18, 8), (20, 10)]]
+  stricter = Panel(closed_chart("25% 75% 10% 10%", 21, 10), "staircase")
+  expect stricter.counts("boundary reject") == [[(0, 1), (20, 11)]]
+  expect stricter.counts("closing reject") == [[(20, 11), (21, 11)]]
+  expect stricter.counts("closing accept") == [[(20, 9), (21, 10)]]
+}
+
+test "the key names just those of the closing rule's parts that are drawn" {
+  (terms, max_sample, number, drawn) = each(
+    ("2% 8% 5% 10%", 150, 6, "accept reject"),
+    ("2% 8% 5% 10%", 150, 4, "reject"),
+    ("2% 8% 5% 10%", 150, 8, "accept"),
+    ("2% 8% 5% 10%", 5_000, 218, ""),      // The panel stops long before the bends.
+    ("25% 75% 10% 10%", 20, 9, "reject"),  // These two end exactly on one of Wald's lines.
+    ("25% 75% 10% 10%", 20, 10, "accept"),
+  )
+  svg = closed_chart(terms, max_sample, number)
+  for name in ["accept", "reject"] {
+    expect svg.contains(">Closing rule: certain to {name}<") == drawn.contains(name)
+    expect Panel(svg, "staircase").shapes("closing {name}").is_empty() != drawn.contains(name)
+  }
+}
+
+test "a zone's name is left out where a limit's label would run into it" {
+  expect closed_chart("2% 8% 5% 10%", 150, 6).contains(">ACCEPT<")
+  crowded = closed_chart("2% 8% 5% 10%", 46, 0)
+  expect crowded.contains(">36–46<") and not crowded.contains(">ACCEPT<")
 }

@@ -63,9 +63,11 @@ pub fn Plot.point(self, across: F64, up: F64) -> Point {
   }
 }
 
-// Draws the grid and its labels, with the title above and the caption below.
-pub fn Plot.frame(self, title: Str, caption: Str) -> Html {
-  var shapes: List<Html> = [label("title", Point { x: @area.left, y: @area.top - 40.0 }, title)]
+// Draws the grid and its labels, with the title above and the caption below. `headroom` raises the
+// title over a taller key.
+pub fn Plot.frame(self, title: Str, caption: Str, headroom: F64 = 0.0) -> Html {
+  above = Point { x: @area.left, y: @area.top - 40.0 - headroom }
+  var shapes: List<Html> = [label("title", above, title)]
   for tick in @across.ticks() {
     foot = @point(tick, @up.low)
     shapes.push(line("grid", [foot, @point(tick, @up.high)]))
@@ -82,16 +84,24 @@ pub fn Plot.frame(self, title: Str, caption: Str) -> Html {
   "{shapes}{label("caption", below, caption)}"
 }
 
-// Draws a row above the plot that says what each class of line stands for.
-pub fn Plot.legend(self, entries: [(Str, Str)]) -> Html {
-  var shapes = List<Html>(), at = Point { x: @area.left, y: @area.top - 18.0 }
+pub const key_row_height = 20.0
+
+// Draws a row or two above the plot that say what each class of line stands for.
+pub fn Plot.legend(self, first_row: [(Str, Str)], second_row: [(Str, Str)] = []) -> Html {
+  lowest = Point { x: @area.left, y: @area.top - 18.0 }
+  highest = if second_row.is_empty() { lowest } else { lowest.moved(0.0, -key_row_height) }
+  "<g class=\"legend\">\n{key_row(highest, first_row)}{key_row(lowest, second_row)}</g>\n"
+}
+
+fn key_row(start: Point, entries: [(Str, Str)]) -> Html {
+  var shapes = List<Html>(), at = start
   for (class, meaning) in entries {
     shapes.push(line(class, [at, at.moved(20.0, 0.0)]))
     shapes.push(label("key", at.moved(27.0, 4.0), meaning))
     at = at.moved(46.0 + text_width(meaning), 0.0)
   }
 
-  "<g class=\"legend\">\n{shapes}</g>\n"
+  "{shapes}"
 }
 
 // Writes a note that starts at `at`, or as near to that as fits inside the plot.

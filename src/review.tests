@@ -85,7 +85,7 @@ fn verdicts_from(plan: Plan, number: Int, marks: Str) -> List<Outcome> {
   var verdicts: List<Outcome> = match model_boundary(plan.terms, marks.size, errors) {
     some(:accept) => [:accepted]
     some(:reject) => [:rejected]
-    none if marks.size == plan.max_sample() => [
+    none if marks.size >= plan.max_sample() => [
       if errors <= number { :accepted } else { :rejected },
     ]
     none => verdicts_from(plan, number, "{marks}.") + verdicts_from(plan, number, "{marks}x")

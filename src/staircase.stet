@@ -1,7 +1,7 @@
-// The main panel: the errors found, as a staircase between Wald's two lines.
+// The main panel: the errors found, as a staircase between the two boundaries.
 import markup
 import ./assessment { Assessment }
-import ./drawing { Area, Axis, Plot, Point, dot, label, line, region, text_width }
+import ./drawing { Area, Axis, Plot, Point, dot, key_row_height, label, line, region, text_width }
 import ./plan { Plan, stretches }
 import ./review { Outcome, Review, errors_in, is_between }
 import ./wald { Boundary, Line }
@@ -13,7 +13,7 @@ pub fn staircase_panel(assessment: Assessment, area: Area) -> Html {
   most_errors = F64(plan.limits[shown].reject)
 
   // The margin below zero leaves room to label the first accept limit.
-  plot = Plot {
+  var plot = Plot {
     area,
     across: Axis.counting(F64(shown), 12),
     up: Axis { ..Axis.counting(most_errors * 1.08, 10), low: most_errors * -0.08 },
@@ -34,11 +34,16 @@ pub fn staircase_panel(assessment: Assessment, area: Area) -> Html {
   ]
   if review.outcome is :unfinished(:can_accept(_)) { key.push(("ahead", "Shortest way to accept")) }
 
+  // The first row is full, so the plot gives up some height for a second.
+  second_row = closing_key(plot, plan)
+  headroom = if second_row.is_empty() { 0.0 } else { key_row_height }
+  plot.area = Area { ..area, top: area.top + headroom, height: area.height - headroom }
+
   var layers: List<Html> = [
-    zone(plot, :accept, plan.line(:accept)),
-    zone(plot, :reject, plan.line(:reject)),
-    plot.frame("Errors found, file by file", caption),
-    plot.legend(key),
+    zone(plot, plan, :accept),
+    zone(plot, plan, :reject),
+    plot.frame("Errors found, file by file", caption, headroom),
+    plot.legend(key, second_row),
     limit_marks(plot, plan, :accept, shown),
     limit_marks(plot, plan, :reject, shown),
     way_ahead(plot, review),
@@ -88,38 +93,103 @@ fn files_to_reach(plan: Plan, boundary: Boundary) -> Int {
   plan.max_sample()
 }
 
-// Draws the part of a boundary that's inside the plot, and shades what's beyond it.
-fn zone(plot: Plot, boundary: Boundary, edge: Line) -> Html {
-  first = max((plot.up.low - edge.intercept) / edge.slope, 0.0)
-  last = min((plot.up.high - edge.intercept) / edge.slope, plot.across.high)
-  if first >= last { return "" }
+// The part of a boundary that's inside the plot. It follows Wald's line until a closing rule takes
+// over. Each list has the two ends of a straight piece, or is empty.
+type Outline { walds: List<Point>, closing: List<Point> = [] }
 
-  ends = [plot.point(first, edge.at(first)), plot.point(last, edge.at(last))]
-  beyond = match boundary {
-    :accept => plot.up.low
-    :reject => plot.up.high
+// Rounding can bring a bend that's exactly at the plot's edge inside it, by less than this.
+const sliver_of_a_file = 1e-6
+
+fn Outline.new(plot: Plot, plan: Plan, boundary: Boundary) -> Outline {
+  walds = plan.line(boundary)
+  last = plot.across.high
+  if plan.closing_line(boundary) is some(closing) {
+    bend = max((closing.intercept - walds.intercept) / (walds.slope - closing.slope), 0.0)
+    if bend < last - sliver_of_a_file {
+      return Outline {
+        walds: piece(plot, walds, 0.0, bend),
+        closing: piece(plot, closing, bend, last),
+      }
+    }
   }
 
-  corners = [ends[0], ends[1], plot.point(last, beyond), plot.point(first, beyond)]
-  shapes = [
-    region("zone {boundary.name}", corners),
-    line("boundary {boundary.name}", ends),
-    zone_name(boundary, ends, plot.area),
-  ]
-  "{shapes}"
+  Outline { walds: piece(plot, walds, 0.0, last) }
 }
 
-// The name goes in the zone's far corner, if the line leaves room for it there.
-fn zone_name(boundary: Boundary, ends: [Point; 2], area: Area) -> Html {
-  [start, end] = ends
-  pixels_up = (start.y - end.y) / (end.x - start.x)
-  (corner, depth) = match boundary {
-    :accept => (Point { x: area.right() - 14.0, y: area.bottom() - 14.0 }, area.bottom() - end.y)
-    :reject => (Point { x: area.left + 14.0, y: area.top + 28.0 }, start.y - area.top)
+// Returns the ends of a line between two numbers of files, cut off at the plot's top and bottom. A
+// level line meets those at infinity, so it isn't cut.
+fn piece(plot: Plot, edge: Line, from: F64, to: F64) -> List<Point> {
+  first = max((plot.up.low - edge.intercept) / edge.slope, from)
+  last = min((plot.up.high - edge.intercept) / edge.slope, to)
+  if first >= last { return [] }
+  [plot.point(first, edge.at(first)), plot.point(last, edge.at(last))]
+}
+
+// Names the closing rule's pieces, if any are drawn.
+fn closing_key(plot: Plot, plan: Plan) -> List<(Str, Str)> {
+  from constants
+
+  var key = List<(Str, Str)>()
+  if not Outline(plot, plan, :accept).closing.is_empty() {
+    key.push(("closing accept", "Closing rule: certain to accept"))
   }
 
-  if depth - 130.0 * pixels_up < 70.0 { return "" }
+  if not Outline(plot, plan, :reject).closing.is_empty() {
+    key.push(("closing reject", "Closing rule: certain to reject"))
+  }
+
+  key
+}
+
+// Draws a boundary, and shades what's beyond it.
+fn zone(plot: Plot, plan: Plan, boundary: Boundary) -> Html {
+  outline = Outline(plot, plan, boundary)
+  edge = outline.walds + outline.closing
+  [start, .., end] = edge else return ""
+  beyond = match boundary {
+    :accept => plot.area.bottom()
+    :reject => plot.area.top
+  }
+
+  corners = edge + [Point { x: end.x, y: beyond }, Point { x: start.x, y: beyond }]
+  var shapes: List<Html> = [region("zone {boundary.name}", corners)]
+  if not outline.walds.is_empty() { shapes.push(line("boundary {boundary.name}", outline.walds)) }
+  if not outline.closing.is_empty() {
+    shapes.push(line("closing {boundary.name}", outline.closing))
+  }
+
+  "{shapes}{zone_name(plot, plan, boundary)}"
+}
+
+// The name goes in the zone's far corner, if there's room for it there.
+fn zone_name(plot: Plot, plan: Plan, boundary: Boundary) -> Html {
+  area = plot.area
+  files_wide = plot.across.high * 130.0 / area.width
+  inner_end = match boundary {
+    :accept => plot.across.high - files_wide
+    :reject => files_wide
+  }
+
+  edge = plot.point(inner_end, height_to_clear(plan, boundary, inner_end))
+  (corner, depth) = match boundary {
+    :accept => (Point { x: area.right() - 14.0, y: area.bottom() - 14.0 }, area.bottom() - edge.y)
+    :reject => (Point { x: area.left + 14.0, y: area.top + 28.0 }, edge.y - area.top)
+  }
+
+  if depth < 70.0 { return "" }
   label("zone-name {boundary.name}", corner, boundary.name.upper_ascii())
+}
+
+// A small closing number makes each error so tall that a limit's mark and label can be deep inside
+// the zone. So under a closing rule, the name has to clear the next whole count beyond the
+// boundary.
+fn height_to_clear(plan: Plan, boundary: Boundary, files: F64) -> F64 {
+  walds = plan.line(boundary).at(files)
+  closing = plan.closing_line(boundary) else return walds
+  match boundary {
+    :accept => max(walds, closing.at(files)).floor()
+    :reject => min(walds, closing.at(files)).ceil()
+  }
 }
 
 // Draws each limit as a level mark over the files that it holds for. The panel's edge may cut a
@@ -142,7 +212,10 @@ fn limit_marks(plot: Plot, plan: Plan, boundary: Boundary, shown: Int) -> Html {
         :reject => -8.0
       }
 
-      shapes.push(label("span {boundary.name}", start.moved((end.x - start.x) / 2.0, away), files))
+      // The closing rule's steep climb ends on its marks, and would cross a label straight below.
+      is_on_climb = boundary == :accept and plan.is_between_lines(stretch.first, errors)
+      along = if is_on_climb { text_width(files) / 2.0 + 3.0 } else { (end.x - start.x) / 2.0 }
+      shapes.push(label("span {boundary.name}", start.moved(along, away), files))
     }
   }
 
