@@ -1,9 +1,10 @@
 import cli
 import io
+import system
 import ./assessment { Assessment }
 import ./chart { chart }
 import ./percent { Percent, whole }
-import ./plan { Plan, most_files }
+import ./plan { ClosingNumbers, Plan, most_files }
 import ./report { report }
 import ./results { BadLine, read_results }
 import ./review { Finding }
@@ -16,6 +17,7 @@ data Options {
   reject_risk: Percent,                 // the risk of rejecting a batch at the acceptable rate
   accept_risk: Percent,                 // the risk of accepting a batch at the unacceptable rate
   max_sample: MaxSampleOption,          // the most files to check
+  close: LongNumber?,                   // at the maximum, accept up to N errors and reject more
   results: List<Text>,                  // the results so far: . or ok if clean, x or error if not
   results_files: List<cli.FileOrDash>,  // read the results from a file, or - for standard input
   svg: cli.FileOrDash?,                 // save the chart, or with - print it in place of the report
@@ -30,6 +32,7 @@ Options is cli.Cli {
   reject_risk as "--reject-risk RISK",
   accept_risk as "--accept-risk RISK",
   max_sample as "--max-sample FILES",
+  close as "--close N",
   results_files as "--results-file FILE"
 }
 
@@ -64,6 +67,23 @@ fn Options.terms(self) -> Terms {
     reject_risk: @reject_risk,
     accept_risk: @accept_risk,
   }
+}
+
+type BadClosingNumber { allowed: ClosingNumbers }
+
+BadClosingNumber is Shown {
+  fn text(self) -> LogLine {
+    range = "{@allowed.least.with_commas()} to {@allowed.most.with_commas()}"
+    "--close: for this plan, a number must be from {system.unquoted_line(range)}"
+  }
+}
+
+fn Options.plan(self) -> Plan {
+  wald = Plan(@terms(), @max_sample.value)
+  number = @close?.value else return wald
+  allowed = wald.closing_numbers(wald.max_sample())
+  if not allowed.has(number) { fail BadClosingNumber { allowed } }
+  wald.closed(number)
 }
 
 type BadResultsFile { name: Text, problem: BadLine }
@@ -114,8 +134,9 @@ fn main() -> u8 {
   }
 
   results = options.findings() catch e { return io.report(2, "when-to-stop: {e}") }
+  plan = options.plan() catch e { return cli.report(cli.invalid("when-to-stop", "{e}")) }
 
-  assessment = Assessment(Plan(options.terms(), options.max_sample.value), results)
+  assessment = Assessment(plan, results)
   write_output(assessment, options.svg) catch e { return io.report(1, "when-to-stop: {e}") }
   0
 }

@@ -343,3 +343,83 @@ test "the README's picture is what its example draws" with scenarios {
     expect run_command("{usual_plan} --results-file log --svg -").stdout.bytes == example_chart
   })
 }
+
+fn report_of(options: Str) -> Text {
+  run = run_command("{usual_plan} {options}")
+  expect run.exit_code == 0 and run.stderr == ""
+  run.stdout
+}
+
+// Every twentieth file has an error, and then the rest are clean.
+fn borderline_marks(errors: Int, clean: Int) -> Text {
+  (".".repeat(19) + "x").repeat(errors) + ".".repeat(clean)
+}
+
+test "a closing number accepts once the last files can't matter" with scenarios {
+  with_tool(() => {
+    expect report_of("--close 6 --results {borderline_marks(5, 49)}x") == """
+      Stop and accept: 5 errors in 149 files
+        File 149 reached the accept limit of 5, under the closing rule.
+        Not counted: 1 later result.
+
+      The plan
+        Acceptable error rate:    2% (risk of rejecting: 5%)
+        Unacceptable error rate:  8% (risk of accepting: 10%)
+        Maximum sample:           150 files
+        Closing rule:             accept with at most 6 errors, otherwise reject
+
+      What to expect of a whole review
+        True error rate    Accept  Reject  No verdict  Average files  9 in 10 end by
+        acceptable, 2%      96.0%    4.0%        0.0%           59.8             105
+        borderline, 4.36%   58.0%   42.0%        0.0%           75.8             146
+        unacceptable, 8%    10.5%   89.5%        0.0%           51.7             108
+        Warning: The real risk of accepting an unacceptable batch is 10.5%, above the 10% asked for.
+
+      Limits on the errors found (- means not yet possible)
+        Files checked  Accept at or below  Reject at or above
+        1 to 2                          -                   -
+        3 to 23                         -                   3
+        24 to 35                        -                   4
+        36 to 46                        0                   4
+        47 to 58                        0                   5
+        59 to 68                        1                   5
+        69 to 81                        1                   6
+        82 to 91                        2                   6
+        92 to 104                       2                   7
+        105 to 127                      3                   7
+        128 to 148                      4                   7
+        149                             5                   7
+        150                             6                   7
+
+      """
+  })
+}
+
+const closing_range = "--close: for this plan, a number must be from"
+
+test "any other closing number is refused with the range, and gives no chart" with scenarios {
+  with_tool(() => {
+    huge = "9".repeat(30)
+    for number in ["3", "9", "0", "-1", "{Int.max_value()}", huge, "-{huge}"] {
+      expect_refusal("--close {number} --svg chart.svg", "{closing_range} 4 to 8")
+    }
+
+    expect read_file("chart.svg") is none
+    expect_refusal("--max-sample 2 --close 2 --svg -", "{closing_range} 0 to 1")
+    expect_refusal("--max-sample 30000 --close 2", "{closing_range} 1,306 to 1,309")
+  })
+}
+
+test "the last closing number is used" with scenarios {
+  with_tool(() => {
+    number = each(4, 8)
+    expect report_of("--close 3 --close {number}").contains("at most {number} errors")
+  })
+}
+
+test "the chart says when a verdict is the closing rule's" with scenarios {
+  with_tool(() => {
+    expect report_of("--close 6 --results {borderline_marks(5, 49)} --svg -")
+      .contains(">File 149 reached the accept limit of 5, under the closing rule.</text>")
+  })
+}
