@@ -1,7 +1,7 @@
 // How a plan performs on batches with a given true error rate. The chances come from stepping
 // through the counts that a review can reach, and not from Wald's approximations, which ignore both
 // the maximum sample and that a count usually overshoots a line.
-import ./plan { Plan }
+import ./plan { Limits, Plan }
 
 pub data Forecast {
   rate: F64,
@@ -67,24 +67,49 @@ fn Going.drop_negligible(edit self) {
 
 fn Going.total(self) -> F64 { @chances[@fewest..].sum() }
 
+// All reviews of batches with one true error rate, as they stand after some number of files.
+pub type Reviews { rate: F64, going: Going = Going {}, accepted: F64 = 0.0, rejected: F64 = 0.0 }
+
+pub fn Reviews.new(rate: F64) -> Reviews { Reviews { rate } }
+
+pub fn Reviews.check_file(edit self, limits: Limits) {
+  if @going.is_empty() { return }
+
+  @going.step(@rate)
+  @accepted += @going.end_at_or_below(limits.accept)
+  @rejected += @going.end_at_or_above(limits.reject)
+  @going.drop_negligible()
+}
+
+// Supposing that the sample ends here, returns the smallest closing number whose chance of
+// acceptance is too high.
+pub fn Reviews.first_to_accept_too_many(self, is_too_high: fn(F64) -> Bool) -> Int? {
+  var accepted = @accepted
+  if is_too_high(accepted) { return 0 }
+  for errors in @going.fewest..@going.chances.size {
+    accepted += @going.chances[errors]
+    if is_too_high(accepted) { return errors }
+  }
+
+  none
+}
+
 pub fn forecast(plan: Plan, rate: F64) -> Forecast {
   require 0.0 <= rate <= 1.0
   claim identical(result.rate, rate)
 
-  var going = Going {}, accepted = 0.0, rejected = 0.0, mean_files = 0.0, usual_files = 0
+  var reviews = Reviews(rate), mean_files = 0.0, usual_files = 0
   for files in 1..=plan.max_sample() {
-    if going.is_empty() { break }
+    if reviews.going.is_empty() { break }
 
     // The mean is the sum of the chances that each file has to be checked.
-    chance_needed = going.total()
+    chance_needed = reviews.going.total()
     mean_files += chance_needed
     if chance_needed > unusual { usual_files = files }
 
-    going.step(rate)
-    accepted += going.end_at_or_below(plan.limits[files].accept)
-    rejected += going.end_at_or_above(plan.limits[files].reject)
-    going.drop_negligible()
+    reviews.check_file(plan.limits[files])
   }
 
+  Reviews { accepted, rejected, going, .. } = reviews
   Forecast { rate, accepted, rejected, inconclusive: going.total(), mean_files, usual_files }
 }

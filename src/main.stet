@@ -3,6 +3,7 @@ import io
 import system
 import ./assessment { Assessment }
 import ./chart { chart }
+import ./closing { close_automatically }
 import ./percent { Percent, whole }
 import ./plan { ClosingNumbers, Plan, most_files }
 import ./report { report }
@@ -17,7 +18,7 @@ data Options {
   reject_risk: Percent,                 // the risk of rejecting a batch at the acceptable rate
   accept_risk: Percent,                 // the risk of accepting a batch at the unacceptable rate
   max_sample: MaxSampleOption,          // the most files to check
-  close: LongNumber?,                   // at the maximum, accept up to N errors and reject more
+  close: CloseOption?,                  // at the maximum, accept up to N errors. auto chooses N
   results: List<Text>,                  // the results so far: . or ok if clean, x or error if not
   results_files: List<cli.FileOrDash>,  // read the results from a file, or - for standard input
   svg: cli.FileOrDash?,                 // save the chart, or with - print it in place of the report
@@ -60,6 +61,22 @@ LongNumber is FromText {
   }
 }
 
+type CloseOption = auto | number(LongNumber)
+
+CloseOption is Shown {
+  fn text(self) -> Text {
+    if self is :number(number) { "{number}" } else { "auto" }
+  }
+}
+
+CloseOption is FromText {
+  misfit = "has to be a whole number or auto"
+
+  fn read(text: Str) -> CloseOption? {
+    if text == "auto" { :auto } else { :number(try LongNumber.read(text)) }
+  }
+}
+
 fn Options.terms(self) -> Terms {
   Terms {
     acceptable: @acceptable,
@@ -80,7 +97,8 @@ BadClosingNumber is Shown {
 
 fn Options.plan(self) -> Plan {
   wald = Plan(@terms(), @max_sample.value)
-  number = @close?.value else return wald
+  close = @close else return wald
+  :number(LongNumber { value: number }) = close else return close_automatically(wald)
   allowed = wald.closing_numbers(wald.max_sample())
   if not allowed.has(number) { fail BadClosingNumber { allowed } }
   wald.closed(number)

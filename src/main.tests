@@ -414,6 +414,8 @@ test "the last closing number is used" with scenarios {
   with_tool(() => {
     number = each(4, 8)
     expect report_of("--close 3 --close {number}").contains("at most {number} errors")
+    expect report_of("--close auto --close {number}") == report_of("--close {number}")
+    expect report_of("--close {number} --close auto") == report_of("--close 5")
   })
 }
 
@@ -421,5 +423,51 @@ test "the chart says when a verdict is the closing rule's" with scenarios {
   with_tool(() => {
     expect report_of("--close 6 --results {borderline_marks(5, 49)} --svg -")
       .contains(">File 149 reached the accept limit of 5, under the closing rule.</text>")
+  })
+}
+
+test "any word but auto is refused" with scenarios {
+  with_tool(() => {
+    for word in ["Auto", "automatic", "five", "5.0", "5%", ""] {
+      expect_refusal("--close={word}", "--close has to be a whole number or auto")
+    }
+  })
+}
+
+test "auto gives no warning at a maximum that keeps both risks" with scenarios {
+  with_tool(() => {
+    expect report_of("--max-sample 161 --close auto --results {borderline_marks(6, 10)}") == """
+      No verdict yet: 6 errors in 130 files
+        31 more clean files would accept the batch, at file 161.
+
+      The plan
+        Acceptable error rate:    2% (risk of rejecting: 5%)
+        Unacceptable error rate:  8% (risk of accepting: 10%)
+        Maximum sample:           161 files
+        Closing rule:             accept with at most 6 errors, otherwise reject
+
+      What to expect of a whole review
+        True error rate    Accept  Reject  No verdict  Average files  9 in 10 end by
+        acceptable, 2%      95.7%    4.3%        0.0%           60.1             105
+        borderline, 4.36%   55.7%   44.3%        0.0%           76.4             146
+        unacceptable, 8%    10.0%   90.0%        0.0%           51.8             108
+
+      Limits on the errors found (- means not yet possible)
+        Files checked  Accept at or below  Reject at or above
+        1 to 2                          -                   -
+        3 to 23                         -                   3
+        24 to 35                        -                   4
+        36 to 46                        0                   4
+        47 to 58                        0                   5
+        59 to 68                        1                   5
+        69 to 81                        1                   6
+        82 to 91                        2                   6
+        92 to 104                       2                   7
+        105 to 127                      3                   7
+        128 to 150                      4                   7
+        151 to 160                      5                   7
+        161                             6                   7
+
+      """
   })
 }

@@ -64,7 +64,7 @@ pub fn Outlook.warnings(self, terms: Terms) -> List<Text> {
 }
 
 // Some plans meet their risks exactly, and rounding mustn't make those look exceeded.
-fn exceeds(chance: F64, risk: Percent) -> Bool { chance > risk.fraction() * (1.0 + 1e-9) }
+pub fn exceeds(chance: F64, risk: Percent) -> Bool { chance > risk.fraction() * (1.0 + 1e-9) }
 
 // Shows as many places as it takes for the excess to be seen.
 fn excess_text(chance: F64, risk: Percent) -> Text {

@@ -1,0 +1,44 @@
+// Chooses a closing number by its real risks.
+//
+// Stopping as soon as a verdict is certain changes no verdict. So one pass through Wald's table
+// estimates the risks of every closing number, where a forecast for each would be too slow. But it
+// rounds differently, so it only rules numbers out. The forecast that the warnings use decides.
+import ./forecast { Reviews, forecast }
+import ./outlook { exceeds }
+import ./percent { Percent }
+import ./plan { Plan }
+
+// Takes the largest allowed number that keeps the risk of accepting, or else the smallest.
+pub fn close_automatically(wald: Plan) -> Plan {
+  var bad = Reviews(wald.terms.unacceptable.fraction())
+  for limits in wald.limits[1..] { bad.check_file(limits) }
+
+  least = wald.closing_numbers(wald.max_sample()).least
+  var number = largest_candidate(wald, wald.max_sample(), bad) else least
+  loop {
+    plan = wald.closed(number)
+    if number == least or keeps_accept_risk(plan) { return plan }
+    number -= 1
+  }
+}
+
+fn keeps_accept_risk(plan: Plan) -> Bool {
+  not exceeds(forecast(plan, plan.terms.unacceptable.fraction()).accepted, plan.terms.accept_risk)
+}
+
+// Returns the largest allowed number that may keep the risk of accepting, for a maximum of `files`.
+// `bad` is the reviews of unacceptable batches after that many files.
+fn largest_candidate(wald: Plan, files: Int, bad: Reviews) -> Int? {
+  allowed = wald.closing_numbers(files)
+  risk = wald.terms.accept_risk
+  ruled_out = bad.first_to_accept_too_many(chance => surely_exceeds(chance, risk, files))
+    else return allowed.most
+  if ruled_out > allowed.least { min(ruled_out - 1, allowed.most) } else { none }
+}
+
+// Each file moves an estimate, or a forecast, by under 2 epsilons of its size. This allows 16.
+const rounding_per_file = 16.0 * F64.epsilon()
+
+fn surely_exceeds(estimate: F64, risk: Percent, files: Int) -> Bool {
+  exceeds(estimate * (1.0 - rounding_per_file * F64(files)), risk)
+}

@@ -1,0 +1,42 @@
+import ./helpers { closed_plans, lengthy_terms, likely_terms, terms_of, varied_terms }
+import ./outlook { Outlook }
+import ./wald { Terms }
+
+fn warnings_of(plan: Plan) -> Text { Outlook(plan).warnings(plan.terms).join(" ") }
+
+// Tries every allowed number, and reads the warnings.
+fn model_auto(wald: Plan) -> Plan {
+  plans = closed_plans(wald)
+  plans[plans.find_last_where(plan => not warnings_of(plan).contains("risk of accepting")) else 0]
+}
+
+fn expect_model_number(wald: Plan) {
+  expect close_automatically(wald).closing == model_auto(wald).closing
+}
+
+test "auto takes the largest number with no warning about accepting, or else the smallest" {
+  terms = terms_of(each(varied_terms))
+  for max_sample in 1..=60 { expect_model_number(Plan(terms, max_sample)) }
+}
+
+test "it does for thousands of files" {
+  expect_model_number(Plan(terms_of(each(lengthy_terms)), each(300, 1_000, 3_000)))
+}
+
+test "it does for any terms" (terms: Terms, size: u8) {
+  expect_model_number(Plan(terms, 1 + size % 64))
+}
+
+test "it does for a likely plan" (seed: u64, size: u8) {
+  expect_model_number(Plan(likely_terms(seed), 1 + 2 * Int(size)))
+}
+
+// A search found these. The estimate and the forecast are a rounding apart, with the warning's
+// threshold between them, one each way.
+test "auto goes by the warning, even where rounding decides it" {
+  (terms, max_sample) =
+    each(("7.29% 7.295635% 0.001% 99.467737%", 2), ("69% 69.347922% 1% 66.649653%", 3))
+  wald = Plan(terms_of(terms), max_sample)
+  expect_model_number(wald)
+  expect close_automatically(wald).closing == 1
+}
