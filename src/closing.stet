@@ -1,12 +1,13 @@
-// Chooses a closing number by its real risks.
+// Chooses a closing number, and a maximum sample to go with one, by their real risks.
 //
 // Stopping as soon as a verdict is certain changes no verdict. So one pass through Wald's table
-// estimates the risks of every closing number, where a forecast for each would be too slow. But it
-// rounds differently, so it only rules numbers out. The forecast that the warnings use decides.
+// estimates the risks of every number and maximum, where a forecast for each would be too slow. But
+// it rounds differently, so it only rules choices out. The forecast that the warnings use decides.
 import ./forecast { Reviews, forecast }
-import ./outlook { exceeds }
+import ./outlook { Outlook, exceeds }
 import ./percent { Percent }
-import ./plan { Plan }
+import ./plan { MaxSample, Plan }
+import ./wald { Terms }
 
 // Takes the largest allowed number that keeps the risk of accepting, or else the smallest.
 pub fn close_automatically(wald: Plan) -> Plan {
@@ -24,6 +25,28 @@ pub fn close_automatically(wald: Plan) -> Plan {
 
 fn keeps_accept_risk(plan: Plan) -> Bool {
   not exceeds(forecast(plan, plan.terms.unacceptable.fraction()).accepted, plan.terms.accept_risk)
+}
+
+// Returns the smallest maximum sample at which auto keeps both risks. A larger maximum can lose a
+// risk that a smaller one kept, so this can't bisect.
+pub fn smallest_maximum(terms: Terms, up_to: MaxSample) -> Int? {
+  wald = Plan(terms, up_to)
+  var good = Reviews(terms.acceptable.fraction()), bad = Reviews(terms.unacceptable.fraction())
+  for files in 1..=up_to {
+    good.check_file(wald.limits[files])
+    bad.check_file(wald.limits[files])
+
+    // Any smaller number would reject still more good batches.
+    number = largest_candidate(wald, files, bad) else continue
+    if surely_exceeds(good.rejected_under(number), terms.reject_risk, files) { continue }
+    if auto_gives_no_warning(terms, files) { return files }
+  }
+
+  none
+}
+
+fn auto_gives_no_warning(terms: Terms, max_sample: MaxSample) -> Bool {
+  Outlook(close_automatically(Plan(terms, max_sample))).warnings(terms).is_empty()
 }
 
 // Returns the largest allowed number that may keep the risk of accepting, for a maximum of `files`.

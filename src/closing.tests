@@ -40,3 +40,38 @@ test "auto goes by the warning, even where rounding decides it" {
   expect_model_number(wald)
   expect close_automatically(wald).closing == 1
 }
+
+// Tries every number at every maximum.
+fn model_maximum(terms: Terms, up_to: u8) -> Int? {
+  for files in 1..=Int(up_to) {
+    if warnings_of(model_auto(Plan(terms, files))).is_empty() { return files }
+  }
+
+  none
+}
+
+test "the smallest maximum is the first at which auto gives no warning" {
+  terms = terms_of(each(varied_terms + ["1% 5% 5% 10%", "30% 95% 25% 30%", "5% 70% 30% 25%"]))
+  expect smallest_maximum(terms, 210) == model_maximum(terms, 210)
+}
+
+test "it is for any terms" (terms: Terms) {
+  expect smallest_maximum(terms, 20) == model_maximum(terms, 20)
+}
+
+test "it is for a likely plan" (seed: u64) {
+  expect smallest_maximum(likely_terms(seed), 120) == model_maximum(likely_terms(seed), 120)
+}
+
+// Round percentages often meet a risk exactly.
+test "it is for round terms" {
+  terms = terms_of(
+    "{each(10, 20, 25)}% {each(50, 75, 80, 90)}% {each(1, 10, 20, 25)}% {each(1, 10, 20, 25)}%"
+  )
+  expect smallest_maximum(terms, 60) == model_maximum(terms, 60)
+}
+
+test "the search takes in its last maximum, and goes no further" {
+  expect smallest_maximum(terms_of("2% 8% 5% 10%"), 161) == 161
+  expect smallest_maximum(terms_of("2% 8% 5% 10%"), 160) is none
+}

@@ -94,6 +94,12 @@ pub fn Reviews.first_to_accept_too_many(self, is_too_high: fn(F64) -> Bool) -> I
   none
 }
 
+// Supposing that the sample ends here, returns the chance of rejection under a closing number.
+pub fn Reviews.rejected_under(self, number: Int) -> F64 {
+  first = max(number + 1, @going.fewest)
+  if first < @going.chances.size { @rejected + @going.chances[first..].sum() } else { @rejected }
+}
+
 pub fn forecast(plan: Plan, rate: F64) -> Forecast {
   require 0.0 <= rate <= 1.0
   claim identical(result.rate, rate)

@@ -1,7 +1,9 @@
 // The report that the command prints.
 import ./assessment { Assessment, closing_text }
+import ./closing { smallest_maximum }
 import ./outlook { Outlook, borderline_rate, chance_text }
 import ./plan { Plan, stretches }
+import ./wald { Terms }
 
 pub fn report(assessment: Assessment) -> Text {
   [
@@ -56,8 +58,24 @@ fn outlook_section(plan: Plan, outlook: Outlook) -> Text {
   }
 
   var text = "What to expect of a whole review\n{columns(rows)}"
-  for warning in outlook.warnings(terms) { text.add("  Warning: {warning}\n") }
+  warnings = outlook.warnings(terms)
+  for warning in warnings { text.add("  Warning: {warning}\n") }
+
+  // A closing rule decides every review, so its only warnings are about the risks.
+  if plan.closing is not none and not warnings.is_empty() {
+    text.add("  {maximum_advice(terms)}\n")
+  }
+
   text
+}
+
+const largest_advised = 10_000
+
+fn maximum_advice(terms: Terms) -> Text {
+  files = smallest_maximum(terms, largest_advised)
+    else return "No maximum sample up to {largest_advised.with_noun("file")} keeps both risks."
+  "The smallest maximum sample that keeps both risks, with --close auto, is "
+    + "{files.with_noun("file")}."
 }
 
 fn limits_section(plan: Plan) -> Text {

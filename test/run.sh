@@ -58,3 +58,10 @@ tail -n 1 chart.svg | grep -qx '</svg>'
 sed '1,/Reject at or above/d' report | tr -d , | awk '
   $1 != NR || NR > 1 && ($2 != int(NR / 2) - 1 || $3 != NR - $2) { wrong = $0; exit }
   END { if (wrong || NR != 1000000) { print "the table goes wrong at row " NR ": " wrong; exit 1 } }'
+
+# A closing rule at the largest maximum. The last file can't matter, so it isn't checked.
+{ yes .x | head -n 499999; echo .x; } > log
+review --max-sample 1000000 --close auto --results-file log --svg chart.svg > report
+expect_text report 'File 999,999 reached the accept limit of 499,999, under the closing rule.'
+expect_text chart.svg 'accept with at most 500,000 errors, otherwise reject'
+tail -n 1 report | grep -qE '^ +1,000,000 +500,000 +500,001$'
