@@ -11,6 +11,9 @@ import ./wald { Terms }
 
 // Takes the largest allowed number that keeps the risk of accepting, or else the smallest.
 pub fn close_automatically(wald: Plan) -> Plan {
+  claim result.closing is some(number) and result == wald.closed(number)
+  claim result.closing == wald.closing_numbers(wald.max_sample()).least or keeps_accept_risk(result)
+
   var bad = Reviews(wald.terms.unacceptable.fraction())
   for limits in wald.limits[1..] { bad.check_file(limits) }
 
@@ -30,6 +33,8 @@ fn keeps_accept_risk(plan: Plan) -> Bool {
 // Returns the smallest maximum sample at which auto keeps both risks. A larger maximum can lose a
 // risk that a smaller one kept, so this can't bisect.
 pub fn smallest_maximum(terms: Terms, up_to: MaxSample) -> Int? {
+  claim if result is some(files) { 1 <= files <= up_to and auto_gives_no_warning(terms, files) }
+
   wald = Plan(terms, up_to)
   var good = Reviews(terms.acceptable.fraction()), bad = Reviews(terms.unacceptable.fraction())
   for files in 1..=up_to {

@@ -42,8 +42,13 @@ pub type Plan {
     @limits[files - 1].accept <= @limits[files].accept
       and @limits[files - 1].reject <= @limits[files].reject
   }
-  // Nor does it raise the reject limit by more than one.
+  // Nor does it raise either by more than one.
+  claim every files in 1..@limits.size { @limits[files].accept <= @limits[files - 1].accept + 1 }
   claim every files in 1..@limits.size { @limits[files].reject <= @limits[files - 1].reject + 1 }
+  // A closing rule's number is the one that decides every count at the maximum.
+  claim if @closing is some(number) {
+    @limits[@limits.size - 1].accept == number and @limits[@limits.size - 1].reject == number + 1
+  }
   // With no closing rule, every row is Wald's for the plan's own terms, unless rounding misjudges a
   // count.
   claim if @closing is none and rounds_safely(@terms, @limits.size - 1) {
@@ -98,6 +103,9 @@ pub fn ClosingNumbers.has(self, number: Int) -> Bool { @least <= number <= @most
 // would overrule one of Wald's lines, or decide the batch before its first file.
 pub fn Plan.closing_numbers(self, files: Int) -> ClosingNumbers {
   require @closing is none, 1 <= files <= @max_sample()
+  claim result.least <= result.most
+  claim result.least == max(@limits[files].accept, 0)
+  claim result.most == min(@limits[files].reject, files) - 1
 
   ClosingNumbers {
     least: @limit(:accept, files) else 0,
@@ -108,6 +116,11 @@ pub fn Plan.closing_numbers(self, files: Int) -> ClosingNumbers {
 // Adds a closing rule, whose verdict is given as soon as the remaining files can't change it.
 pub fn Plan.closed(self, number: Int) -> Plan {
   require @closing is none, @closing_numbers(@max_sample()).has(number)
+  claim result.terms == @terms and result.closing == number and result.limits.size == @limits.size
+  claim every files, limits in result.limits {
+    limits.accept == max(@limits[files].accept, number - (@max_sample() - files))
+      and limits.reject == min(@limits[files].reject, number + 1)
+  }
 
   limits = List.filled_by(@limits.size, files => Limits {
     accept: max(@limits[files].accept, number - (@max_sample() - files)),

@@ -152,3 +152,36 @@ pub proof fn a_verdict_takes_evidence(plan: Plan, results: [Finding]) {
   claim if review(plan, results).outcome is :rejected { results.has(:error) }
   claim if review(plan, results).outcome is :accepted { results.size > 0 }
 }
+
+// The rest are about closing rules.
+
+// Until the verdict, clean files could still accept the batch.
+pub proof fn a_closed_review_is_decided(plan: Plan, results: [Finding]) {
+  require plan.closing is not none
+  claim review(plan, results).outcome is :accepted | :rejected | :unfinished(:can_accept(_))
+  claim if results.size >= plan.max_sample() {
+    review(plan, results).outcome is :accepted | :rejected
+  }
+}
+
+// And errors could still reject it. So a review never goes on once its verdict is certain.
+pub proof fn no_file_is_wasted(plan: Plan, results: [Finding], so_far: Size) {
+  require plan.closing is not none, so_far <= results.size, results.size == plan.max_sample()
+  require every at in so_far..results.size { results[at] == :error }
+  claim if review(plan, results[..so_far]).outcome is :unfinished(_) {
+    review(plan, results).outcome is :rejected
+  }
+}
+
+pub proof fn the_verdict_is_that_of_checking_on(wald: Plan, number: Int, results: [Finding]) {
+  require wald.closing is none, wald.closing_numbers(wald.max_sample()).has(number)
+
+  spec open = review(wald, results)
+  spec closed = review(wald.closed(number), results)
+  claim if open.outcome is :accepted | :rejected { closed.outcome == open.outcome }
+  claim if open.outcome is :inconclusive {
+    closed.outcome == if open.errors <= number { :accepted } else { :rejected }
+  }
+
+  claim closed.checked <= open.checked
+}
