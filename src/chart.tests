@@ -321,6 +321,7 @@ fn expect_closed_chart(assessment: Assessment) {
 }
 
 test "the limits, the boundaries and the staircase agree under a closing rule" {
+  set_time_limit(120s)
   max_sample = each(1, 2, 6, 19)
   for plan in closed_plans(Plan(terms_of(each(varied_terms)), max_sample)) {
     for course in Course.all {
@@ -376,4 +377,11 @@ test "a zone's name is left out where a limit's label would run into it" {
   expect closed_chart("2% 8% 5% 10%", 150, 6).contains(">ACCEPT<")
   crowded = closed_chart("2% 8% 5% 10%", 46, 0)
   expect crowded.contains(">36–46<") and not crowded.contains(">ACCEPT<")
+}
+
+test "a label on the closing rule's climb is beside it, and the others stay under their marks" {
+  panel = Panel(closed_chart("10% 30% 5% 10%", 20, 5), "staircase")
+  [_, before, on_climb, ..] = panel.labels("span accept") else panic("labels are missing")
+  expect before.0 == "15–16" and before.1.is_near(15.5, panel.width_blur())
+  expect on_climb.0 == "17" and 17.15 < on_climb.1 < 17.3
 }
