@@ -41,7 +41,8 @@ That saves the chart above, and prints:
 | `--acceptable`, `--unacceptable` | The error rate that should pass, and the higher one that should fail |
 | `--reject-risk` | The tolerable chance of rejecting a batch at the acceptable rate (alpha) |
 | `--accept-risk` | The tolerable chance of accepting a batch at the unacceptable rate (beta) |
-| `--max-sample` | The most files to check, up to 1,000,000. A review that gets there between the lines has no verdict |
+| `--max-sample` | The most files to check, up to 1,000,000. A review that gets there between the lines has no verdict, unless there's a closing rule |
+| `--close N` or `--close auto` | Adds a [closing rule](#deciding-every-review), which decides every review |
 | `--results ..x.` or `--results-file FILE` | The results so far, if any. Repeat the option to add more, in order. `-` is standard input |
 | `--svg FILE` | Saves the chart. `-` prints it in place of the report |
 
@@ -64,6 +65,36 @@ A maximum of a million files usually takes under a second. Rates so close that r
 that long take from seconds to many minutes. The whole table is held in memory, at 40 to 280 MB for
 a million files, and it exits with 102 if it can't get that much.
 
+## Deciding every review
+
+Under the plan above, one borderline batch in six ends with no verdict. With `--close N`, a review
+that gets to the maximum between Wald's lines is accepted with at most N errors, and otherwise
+rejected. It stops sooner once that verdict is certain.
+
+    tmp/when-to-stop --acceptable 2% --unacceptable 8% --reject-risk 5% --accept-risk 10% \
+      --max-sample 150 --close auto --results-file example/results.txt
+
+The report then has:
+
+      Closing rule:             accept with at most 5 errors, otherwise reject
+
+    What to expect of a whole review
+      True error rate    Accept  Reject  No verdict  Average files  9 in 10 end by
+      acceptable, 2%      94.2%    5.8%        0.0%           59.2             105
+      borderline, 4.36%   52.1%   47.9%        0.0%           72.4             128
+      unacceptable, 8%     9.7%   90.3%        0.0%           50.2             100
+      Warning: The real risk of rejecting an acceptable batch is 5.8%, above the 5% asked for.
+      The smallest maximum sample that keeps both risks, with --close auto, is 161 files.
+
+N runs from Wald's accept limit at the maximum (or 0) to one below his reject limit there (or one
+below the maximum), which here is 4 to 8. `auto` takes the largest that keeps the real risk of
+accepting within the one that you asked for, or else the smallest. If either risk isn't kept, the
+report names the smallest maximum up to 10,000 that keeps both, or says that none does. A larger
+maximum than that one needn't keep both.
+
+The limits, the forecasts and the chart all follow the closing rule. The chart's boundaries are
+dashed where it takes over, and a verdict that's short of Wald's line says "under the closing rule".
+
 ## What's proved, and what's tested
 
 Proved, for any plan's table of limits and any results:
@@ -77,12 +108,20 @@ Proved, for any plan's table of limits and any results:
 - No batch is rejected without an error, or accepted without a file being checked.
 - No count both accepts and rejects, and checking another file never lowers a limit.
 
+Proved, for any allowed closing number and any results:
+
+- Every review has a verdict by the maximum sample, and it's the one that checking on to Wald's
+  limits or the maximum would give. So a verdict of Wald's is never reversed.
+- It comes at the first file where it's certain: until then, clean files would accept the batch and
+  errors would reject it. No review is longer than it would be with no closing rule.
+
 Proved too:
 
-- The table is Wald's for the plan's own rates and risks, at every file, even for a count that's
-  exactly on a line. So the verdict comes at the first of Wald's boundaries that's reached. **This
-  supposes one thing that's only tested:** that a floating-point sum of logarithms has the right
-  sign whenever it isn't too close to call. The exact arithmetic for the close calls is proved.
+- Before any closing rule is added, the table is Wald's for the plan's own rates and risks, at every
+  file, even for a count that's exactly on a line. So its verdict comes at the first of Wald's
+  boundaries that's reached. **This supposes one thing that's only tested:** that a floating-point
+  sum of logarithms has the right sign whenever it isn't too close to call. The exact arithmetic for
+  the close calls is proved.
 - The forecasts for the acceptable, borderline and unacceptable rates are worked out at those rates,
   from the same plan as the verdict. Their arithmetic, which includes turning each rate into a
   float, and printing them are only tested.
@@ -108,6 +147,8 @@ Only tested:
 - The chances and the workload. They're floating-point sums, which are compared with reviews of
   every possible short batch, with a model that works backward from up to 2,000 files, and with a
   closed form and a few exact figures for long plans. The curves are read back from the SVG.
+- That `--close auto` misses no larger number, and that no smaller maximum would do than the one
+  that's named. The tests try every number at maximums of up to 3,000, and every maximum up to 210.
 - That every result outside a comment is read in its place, or the input is refused. The tests
   compare every text of up to six marks, commas, spaces and so on with a model, and try generated
   sheets with gaps, and a spreadsheet's error values.
@@ -115,4 +156,5 @@ Only tested:
   the drawing.
 
 Checked on every run: that the rates, the risks and the maximum are in range, that the acceptable
-rate is the lower one, and that the risks add up to under 100%.
+rate is the lower one, and that the risks add up to under 100%. A maximum is only said to keep both
+risks once its plan has been run with `--close auto` and has given no warning.
