@@ -51,8 +51,7 @@ None.
 - `--close` takes `auto` in small letters only. A number that isn't allowed is refused after the
   results are read, so a mistake in them is reported first.
 - The line about what maximum would do is in the report, and not in the chart. With `--close N` it
-  may name the very maximum that was given, where `auto` would choose another number. A maximum above
-  the one that it names needn't keep both risks.
+  may name the very maximum that was given, where `auto` would choose another number.
 - The main panel stops short of a maximum that's far beyond the review, and its caption says so. The
   printed limits always run to the maximum. A closing rule's bends may then be off the chart.
 - The closing rule's parts of the boundaries are dashed, and the key names each only if it's drawn.
