@@ -2,7 +2,10 @@
 
 ## Open questions about the spec
 
-None.
+- **May a file in a sheet be left unchecked while later ones have results?** The ticket for
+  `--column` says that a blank cell's row adds no result. But the next result would then take its
+  place, against rule 8. So a blank cell is refused as a missing result if any result follows it,
+  in its own sheet or a later one.
 
 ## Rules that must always hold
 
@@ -25,6 +28,8 @@ None.
     a review longer.
 11. If I'm told that a maximum sample keeps both risks, running it with `--close auto` gives no
     warning, and no smaller maximum would do.
+12. A sheet that's read gives the same report and chart as its column's results given by `--results`.
+13. What the cells of a sheet's other columns say never changes my report or chart.
 
 ## Other rules that a user would notice
 
@@ -36,9 +41,17 @@ None.
   word, since no result follows the blank cell.
 - Capitals in results don't matter. 0 and 1 are refused, since either could mean a pass. Each
   `--results` option is a line of its own.
-- If a rate, a risk, `--max-sample` or `--svg` is given twice, the last one is used.
+- If a rate, a risk, `--max-sample`, `--column` or `--svg` is given twice, the last one is used.
 - A line of results, and any comment on it, ends at any of Unicode's line ends: LF, CR LF, CR alone,
-  VT, FF, NEL, U+2028 or U+2029.
+  VT, FF, NEL, U+2028 or U+2029. A sheet's row ends only at LF or CR LF.
+- A sheet's row may have more or fewer cells than there are headings. One that stops short of the
+  column is blank there. A blank line is a blank cell in a sheet of one column. In a wider sheet it
+  stands for no file, though it has a row number.
+- Tabs and line ends around a heading or a result count as spaces. Spaces around a cell's quotes
+  are ignored, and a quote inside an unquoted cell, as in `5" binder`, is ordinary text.
+- A sheet is refused, by row, where it's unclear where a cell or a row ends, since results could be
+  hidden there. That's a CR alone outside quotes, a quote that's never closed, or more text after a
+  quoted part that holds a line end or a doubled quote, or ends in a comma.
 - A review that can no longer be accepted is still unfinished, until it's rejected or reaches the
   maximum. That's so even once it can't be rejected either: the report and the chart then say that
   no verdict can come, but later results still count, and the forecasts still run to the maximum.
