@@ -4,11 +4,13 @@ import ./review { Finding }
 pub type Mistake = unknown(word: Text) | missing
 pub data BadLine { line: Int, mistake: Mistake }
 
+pub const how_to_write: LogLine = "Write ok or . for a clean file, and error or x for an error"
+
 pub BadLine is Shown {
   fn text(self) -> LogLine {
     :unknown(word) = @mistake else return "line {@line}: a result is missing before a comma"
     hint: LogLine = if word.has('#') { ". A comment needs a space after its #" } else { "" }
-    "line {@line}: {word} isn't a result. Write ok or . for a clean file, and error or x for an error{hint}"
+    "line {@line}: {word} isn't a result. {how_to_write}{hint}"
   }
 }
 
@@ -47,7 +49,7 @@ fn without_comment(line: Str) -> Str {
 }
 
 // A word is one file's result, or a run of marks such as ...x..
-fn read_word(word: Str) -> List<Finding>? {
+pub fn read_word(word: Str) -> List<Finding>? {
   lower = word.lower_ascii()
   if lower == "ok" or lower == "clean" { return [:clean] }
   if lower == "error" { return [:error] }

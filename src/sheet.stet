@@ -1,0 +1,77 @@
+// Reads the results so far from one column of sheets that were saved as CSV.
+import csv
+import system
+import ./results { how_to_write, read_word }
+import ./review { Finding }
+
+// Standard input has no file name. The headings are row 1.
+pub data Place { file: Text?, row: Int }
+
+pub type Mistake =
+  | no_heading(name: Text)
+  | repeated_heading(name: Text)
+  | malformed(csv.ErrorKind)
+  | unknown(cell: Text)
+
+pub data BadRow { place: Place, mistake: Mistake }
+
+pub BadRow is Shown {
+  fn text(self) -> LogLine {
+    problem: LogLine = match @mistake {
+      :no_heading(name) => "no column is headed \"{system.unquoted_line(name)}\""
+      :repeated_heading(name) => "more than one column is headed \"{system.unquoted_line(name)}\""
+      :malformed(kind) => "{kind.message()}"
+      :unknown(cell) => "{cell} isn't a result. {how_to_write}"
+    }
+
+    file = @place.file else return "row {@place.row}: {problem}"
+    "{file}: row {@place.row}: {problem}"
+  }
+}
+
+// The column with this heading, down each sheet in turn.
+pub type Column { name: Text, pub readonly findings: List<Finding> = [] }
+
+pub fn Column.new(take name: Text) -> Column { Column { name } }
+
+// A sheet that's edited by hand has quotes that strict CSV forbids, as in `5" binder`. These
+// repairs allow them in the other columns, except where they may have run two rows together.
+const leniency = csv.Leniency { quotes: :allow_stray, trim_around_quotes: true }
+
+pub fn Column.add_sheet(edit self, take file: Text?, text: Str) {
+  strict = csv.repair(text.trim_prefix("\u{feff}"), ',', leniency)
+  var rows = csv.reader_with_blank_lines(strict, ','), place = Place { file, row: 1 }
+  _ = read_row(edit rows, place)  // An empty sheet has no headings.
+  position = @position_in(rows.row, place)
+  loop {
+    place.row += 1
+    if not read_row(edit rows, place) { return }
+    cell = rows.row.get(position) else continue
+    if read_cell(cell.trim(), place) is some(finding) { @findings.push(finding) }
+  }
+}
+
+fn read_row(edit rows: csv.Reader, place: Place) -> Bool {
+  rows.next() catch e { fail BadRow { place, mistake: :malformed(e.kind) } }
+}
+
+fn Column.position_in(self, headings: [Text], place: Place) -> Int {
+  position = headings.find_where(heading => @is_headed(heading))
+    else fail BadRow { place, mistake: :no_heading(@name) }
+  if headings[position + 1..].any(heading => @is_headed(heading)) {
+    fail BadRow { place, mistake: :repeated_heading(@name) }
+  }
+
+  position
+}
+
+fn Column.is_headed(self, heading: Str) -> Bool {
+  heading.trim().equals_no_case_ascii(@name.trim())
+}
+
+// It's none for a file that's still to be checked.
+fn read_cell(cell: Str, place: Place) -> Finding? {
+  if cell.is_empty() { return none }
+  some([finding]) = read_word(cell) else fail BadRow { place, mistake: :unknown(cell) }
+  finding
+}

@@ -1,0 +1,50 @@
+import ./helpers { findings }
+
+fn results_of(sheet: Str, name: Str = "Result") -> List<Finding> {
+  var column = Column(name)
+  column.add_sheet(none, sheet)
+  column.findings
+}
+
+fn expect_mistake(sheet: Str, row: Int, mistake: Mistake) {
+  expect results_of(sheet) fails BadRow { place: Place { file: none, row }, mistake }
+}
+
+expect results_of("Result").is_empty()
+expect results_of("Result\n.\n OK \nClean\n\"X\"\n\terror\n\n \n") == findings("...xx")
+expect results_of("\u{feff}\"Result\",File\r\nx,L-1\r\nok,L-2") == findings("x.")
+expect results_of("File, Note, Result\nL-1, \"a, x, b\" , \"ok\"\n") == findings(".")
+
+test "a row may be longer or shorter than the headings" {
+  expect results_of("File,Result,Note\nL-1,x\nL-2,ok,,x\nL-3\n") == findings("x.")
+}
+
+test "a heading is matched without its spaces or its capitals in A to Z" {
+  expect results_of("Result date, rESULT \nok,x", each("Result", " result ")) == findings("x")
+  expect results_of("ÉTAT,état\nok,x", "État") == findings(".")
+}
+
+test "a sheet needs just one such heading, in its first row" {
+  for sheet in ["", "\u{feff}", "\nResult\nok", "File\nResult", "Results\nok", "File;Result"] {
+    expect_mistake(sheet, 1, :no_heading("Result"))
+  }
+
+  expect_mistake("Result,File, RESULT\nok,L-1,ok", 1, :repeated_heading("Result"))
+}
+
+test "other text in the column is refused by its row, however many lines come before" {
+  cell = each("pending", "xx", "..", "ok ok", "ok,", "0", "#", "# x", "x # unsigned", "#N/A")
+  expect_mistake("Result,Note\nok,\"Two\nlines\"\n\n\"{cell}\",\nok,", 4, :unknown(cell))
+}
+
+test "a note that was typed by hand is ordinary text" {
+  note = each("5\" binder", "says \"x\"", "\"Urgent\" stamp", "# x", "a\u{2028}\u{b}\u{c}\u{85}x")
+  expect results_of("A,Result,B\n{note},ok,{note}\n{note},x,{note}") == findings(".x")
+}
+
+test "a sheet is refused where a quote or a CR could hide results" {
+  expect_mistake("Result,Note\nok,\"Unsigned\nx,\n", 2, :malformed(:unclosed_quote))
+  expect_mistake("Result,Note\nok,\"Unsigned\nx,\"Late\"\n", 2, :malformed(:text_after_quote))
+  expect_mistake("Result,Note\rx,\rx,\r", 1, :malformed(:bare_cr))
+  expect_mistake("Result,Note\nok,\rx,\r", 2, :malformed(:bare_cr))
+}
