@@ -12,6 +12,7 @@ pub type Mistake =
   | repeated_heading(name: Text)
   | malformed(csv.ErrorKind)
   | unknown(cell: Text)
+  | missing
 
 pub data BadRow { place: Place, mistake: Mistake }
 
@@ -22,6 +23,7 @@ pub BadRow is Shown {
       :repeated_heading(name) => "more than one column is headed \"{system.unquoted_line(name)}\""
       :malformed(kind) => "{kind.message()}"
       :unknown(cell) => "{cell} isn't a result. {how_to_write}"
+      :missing => "a result is missing, though a later file has one"
     }
 
     file = @place.file else return "row {@place.row}: {problem}"
@@ -30,7 +32,11 @@ pub BadRow is Shown {
 }
 
 // The column with this heading, down each sheet in turn.
-pub type Column { name: Text, pub readonly findings: List<Finding> = [] }
+pub type Column {
+  name: Text,
+  pub readonly findings: List<Finding> = [],
+  first_blank: Place? = none,
+}
 
 pub fn Column.new(take name: Text) -> Column { Column { name } }
 
@@ -43,11 +49,30 @@ pub fn Column.add_sheet(edit self, take file: Text?, text: Str) {
   var rows = csv.reader_with_blank_lines(strict, ','), place = Place { file, row: 1 }
   _ = read_row(edit rows, place)  // An empty sheet has no headings.
   position = @position_in(rows.row, place)
+  has_other_columns = rows.row.size > 1
   loop {
     place.row += 1
     if not read_row(edit rows, place) { return }
-    cell = rows.row.get(position) else continue
-    if read_cell(cell.trim(), place) is some(finding) { @findings.push(finding) }
+
+    // A blank line is a file's row only if this column is all that the sheet has.
+    if has_other_columns and rows.row is [only] and only.trim().is_empty() { continue }
+    finding = if rows.row.get(position) is some(cell) {
+      read_cell(cell.trim(), place)
+    } else {
+      none
+    }
+
+    @add_file(finding, place)
+  }
+}
+
+// A result after a blank cell is refused, since it would be counted as the blank file's.
+fn Column.add_file(edit self, finding: Finding?, place: Place) {
+  if finding is some(found) {
+    if @first_blank is some(blank) { fail BadRow { place: blank, mistake: :missing } }
+    @findings.push(found)
+  } else if @first_blank is none {
+    @first_blank = place
   }
 }
 

@@ -48,3 +48,30 @@ test "a sheet is refused where a quote or a CR could hide results" {
   expect_mistake("Result,Note\rx,\rx,\r", 1, :malformed(:bare_cr))
   expect_mistake("Result,Note\nok,\rx,\r", 2, :malformed(:bare_cr))
 }
+
+test "a file with no result doesn't give its place to the next" {
+  blank = each("L-2,,", "L-2, ,x", "L-2,\"\",", "L-2", ",,")
+  expect_mistake("File,Result,Note\nL-1,ok,\n{blank}\nL-3,,\nL-4,x,\n", 3, :missing)
+}
+
+test "a blank line is a file only in a sheet of one column" {
+  blank = each("", " ", "\r")
+  expect_mistake("Result\nok\n{blank}\nx\n", 3, :missing)
+  expect results_of("Result,File\nok,L-1\n{blank}\nx,L-2\n") == findings(".x")
+}
+
+test "only the first mistake is reported" {
+  expect_mistake("Result\n\nok\npending", 2, :missing)
+  expect_mistake("Result\n\npending\nok", 3, :unknown("pending"))
+}
+
+test "a file with no result doesn't give its place to the next sheet's" {
+  var column = Column("Result")
+  column.add_sheet("monday", "File,Result\nL-1,ok\nL-2,\n")
+  column.add_sheet("tuesday", "Result,File\n,L-3\n")
+  expect column.findings == findings(".")
+  expect column.add_sheet("wednesday", "Result\nx\n") fails BadRow {
+    place: Place { file: some("monday"), row: 3 },
+    mistake: :missing,
+  }
+}
