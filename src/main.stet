@@ -9,23 +9,26 @@ import ./plan { ClosingNumbers, Plan, most_files }
 import ./report { report }
 import ./results { BadLine, read_results }
 import ./review { Finding }
+import ./sheet { Column }
 import ./wald { Terms }
 
 // Says when a file-by-file review can stop, by Wald's sequential test.
 data Options {
-  acceptable: Percent,                  // an error rate that should pass, such as 2%
-  unacceptable: Percent,                // an error rate that should fail, such as 8%
-  reject_risk: Percent,                 // the risk of rejecting a batch at the acceptable rate
-  accept_risk: Percent,                 // the risk of accepting a batch at the unacceptable rate
-  max_sample: MaxSampleOption,          // the most files to check
-  close: CloseOption?,                  // at the maximum, accept up to N errors. auto chooses N
-  results: List<Text>,                  // the results so far: . or ok if clean, x or error if not
+  acceptable: Percent,  // an error rate that should pass, such as 2%
+  unacceptable: Percent,  // an error rate that should fail, such as 8%
+  reject_risk: Percent,  // the risk of rejecting a batch at the acceptable rate
+  accept_risk: Percent,  // the risk of accepting a batch at the unacceptable rate
+  max_sample: MaxSampleOption,  // the most files to check
+  close: CloseOption?,  // at the maximum, accept up to N errors. auto chooses N
+  results: List<Text>,  // the results so far: . or ok if clean, x or error if not
   results_files: List<cli.FileOrDash>,  // read the results from a file, or - for standard input
-  svg: cli.FileOrDash?,                 // save the chart, or with - print it in place of the report
+  column: Text?,  // read each file as CSV, with the results under this heading
+  svg: cli.FileOrDash?,  // save the chart, or with - print it in place of the report
 }
   where acceptable.parts < unacceptable.parts, "--acceptable must be below --unacceptable",
     reject_risk.parts + accept_risk.parts < whole, "the two risks must add up to under 100%",
-    results.is_empty() or results_files.is_empty(), "give --results or --results-file, not both"
+    results.is_empty() or results_files.is_empty(), "give --results or --results-file, not both",
+    column is none or not results_files.is_empty(), "--column needs --results-file"
 
 Options is cli.Cli {
   acceptable as "--acceptable RATE",
@@ -34,7 +37,8 @@ Options is cli.Cli {
   accept_risk as "--accept-risk RISK",
   max_sample as "--max-sample FILES",
   close as "--close N",
-  results_files as "--results-file FILE"
+  results_files as "--results-file FILE",
+  column as "--column NAME"
 }
 
 type MaxSampleOption = LongNumber
@@ -111,9 +115,10 @@ BadResultsFile is Shown {
 }
 
 fn Options.findings(self) -> List<Finding> {
+  if @column is some(name) { return read_sheets(@results_files, name) }
   var findings = read_results(@results.join("\n"))
   for source in @results_files {
-    text = io.reader_or_stdin(source.path()).read_all().utf8_lossy()
+    text = text_of(source)
     findings += read_results(text) catch problem {
       file = source.file() else fail problem
       fail BadResultsFile { name: file.text(), problem }
@@ -121,6 +126,16 @@ fn Options.findings(self) -> List<Finding> {
   }
 
   findings
+}
+
+fn read_sheets(sources: [cli.FileOrDash], name: Str) -> List<Finding> {
+  var column = Column(name)
+  for source in sources { column.add_sheet(source.file()?.text(), text_of(source)) }
+  column.findings
+}
+
+fn text_of(source: cli.FileOrDash) -> Text {
+  io.reader_or_stdin(source.path()).read_all().utf8_lossy()
 }
 
 fn Options.would_overwrite_results(self) -> Bool {

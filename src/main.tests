@@ -344,8 +344,8 @@ test "the README's picture is what its example draws" with scenarios {
   })
 }
 
-fn report_of(options: Str) -> Text {
-  run = run_command("{usual_plan} {options}")
+fn report_of(options: Str, input: Str = "") -> Text {
+  run = run_command("{usual_plan} {options}", input: input)
   expect run.exit_code == 0 and run.stderr == ""
   run.stdout
 }
@@ -615,3 +615,215 @@ test "the report says when no maximum would do" with scenarios {
       """
   })
 }
+
+test "the results are read from one column of a sheet" with scenarios {
+  with_tool(() => {
+    write_file(
+      "sample.csv",
+      """
+        File,Result,Note
+        L-1041,ok,
+        L-1187,x,"Unsigned, undated"
+        L-1203,ok,
+        L-1260,,
+        L-1311, ,Asked for from the branch
+        L-1342,,
+
+        """,
+    )
+    expect report_of("--column Result --results-file sample.csv") == """
+      No verdict yet: 1 error in 3 files
+        56 more clean files would accept the batch, at file 59.
+
+      The plan
+        Acceptable error rate:    2% (risk of rejecting: 5%)
+        Unacceptable error rate:  8% (risk of accepting: 10%)
+        Maximum sample:           150 files
+
+      What to expect of a whole review
+        True error rate    Accept  Reject  No verdict  Average files  9 in 10 end by
+        acceptable, 2%      92.2%    3.0%        4.8%           60.0             105
+        borderline, 4.36%   49.2%   34.0%       16.8%           77.2             150
+        unacceptable, 8%     9.4%   86.7%        3.8%           52.5             108
+
+      Limits on the errors found (- means not yet possible)
+        Files checked  Accept at or below  Reject at or above
+        1 to 2                          -                   -
+        3 to 23                         -                   3
+        24 to 35                        -                   4
+        36 to 46                        0                   4
+        47 to 58                        0                   5
+        59 to 68                        1                   5
+        69 to 81                        1                   6
+        82 to 91                        2                   6
+        92 to 104                       2                   7
+        105 to 114                      3                   7
+        115 to 127                      3                   8
+        128 to 137                      4                   8
+        138 to 150                      4                   9
+
+      """
+  })
+}
+
+const short_plan = "--acceptable 10% --unacceptable 40% --reject-risk 10% --max-sample 20"
+
+test "the last column that's named is used, and no other holds a result" with scenarios {
+  with_tool(() => {
+    rows = [
+      "\u{feff}#,Customer,First check, Second Check,Note",
+      `1,"Mill Lane, Ltd",x, OK ,Loan # 7`,
+      `2,Account # 12,ok,"Error","Says ""ok""`,
+      `3,none,ok,ok,"`,
+      "3,#N/A,ok,X,ok",
+      "4,Café Nord,ok,x,",
+      "5,,error,clean,\r\n",
+    ]
+    write_file("sample.csv", rows.join("\r\n"))
+    columns = "--column 'First check' --column 'second check '"
+    expect report_of("{short_plan} {columns} --results-file sample.csv") == """
+      Stop and reject: 2 errors in 3 files
+        File 3 reached the reject limit of 2.
+        Not counted: 2 later results.
+
+      The plan
+        Acceptable error rate:    10% (risk of rejecting: 10%)
+        Unacceptable error rate:  40% (risk of accepting: 10%)
+        Maximum sample:           20 files
+
+      What to expect of a whole review
+        True error rate    Accept  Reject  No verdict  Average files  9 in 10 end by
+        acceptable, 10%     90.2%    6.0%        3.8%            8.9              15
+        borderline, 22.6%   46.4%   41.0%       12.6%           10.3              20
+        unacceptable, 40%    8.3%   88.3%        3.4%            7.2              15
+
+      Limits on the errors found (- means not yet possible)
+        Files checked  Accept at or below  Reject at or above
+        1                               -                   -
+        2 to 3                          -                   2
+        4 to 5                          -                   3
+        6 to 7                          0                   3
+        8 to 9                          0                   4
+        10 to 12                        1                   4
+        13 to 14                        1                   5
+        15 to 16                        2                   5
+        17 to 18                        2                   6
+        19 to 20                        3                   6
+
+      """
+  })
+}
+
+test "each sheet has its own headings" with scenarios {
+  with_tool(() => {
+    write_file("monday.csv", "Result,File\nok,L-1\n.,L-2\nx,L-3\nok,L-4\n")
+    write_file(
+      "tuesday.csv",
+      "File,Reviewer,RESULT\nL-5,B,clean\nL-6,B,clean\nL-7,B,clean\nL-8,B,clean\nL-9,B,clean\n"
+        + "L-10,B,clean\nL-11,B,\nL-12,B,",
+    )
+    sheets = "--column Result --results-file monday.csv --results-file tuesday.csv"
+    expect report_of("{short_plan} --max-sample 12 --close auto {sheets}") == """
+      Stop and accept: 1 error in 10 files
+        File 10 reached the accept limit of 1.
+
+      The plan
+        Acceptable error rate:    10% (risk of rejecting: 10%)
+        Unacceptable error rate:  40% (risk of accepting: 10%)
+        Maximum sample:           12 files
+        Closing rule:             accept with at most 1 error, otherwise reject
+
+      What to expect of a whole review
+        True error rate    Accept  Reject  No verdict  Average files  9 in 10 end by
+        acceptable, 10%     76.4%   23.6%        0.0%            7.0              10
+        borderline, 22.6%   35.0%   65.0%        0.0%            6.3              10
+        unacceptable, 40%    7.1%   92.9%        0.0%            4.7               8
+        Warning: The real risk of rejecting an acceptable batch is 23.6%, above the 10% asked for.
+        The smallest maximum sample that keeps both risks, with --close auto, is 16 files.
+
+      Limits on the errors found (- means not yet possible)
+        Files checked  Accept at or below  Reject at or above
+        1                               -                   -
+        2 to 5                          -                   2
+        6 to 9                          0                   2
+        10 to 12                        1                   2
+
+      """
+  })
+}
+
+test "a sheet on standard input may have no results yet" with scenarios {
+  with_tool(() => {
+    sheet = "File,Result\nL-1,\nL-2,\n"
+    expect report_of("{short_plan} --column Result --results-file -", sheet) == """
+      No verdict yet: 0 errors in 0 files
+        6 more clean files would accept the batch, at file 6.
+
+      The plan
+        Acceptable error rate:    10% (risk of rejecting: 10%)
+        Unacceptable error rate:  40% (risk of accepting: 10%)
+        Maximum sample:           20 files
+
+      What to expect of a whole review
+        True error rate    Accept  Reject  No verdict  Average files  9 in 10 end by
+        acceptable, 10%     90.2%    6.0%        3.8%            8.9              15
+        borderline, 22.6%   46.4%   41.0%       12.6%           10.3              20
+        unacceptable, 40%    8.3%   88.3%        3.4%            7.2              15
+
+      Limits on the errors found (- means not yet possible)
+        Files checked  Accept at or below  Reject at or above
+        1                               -                   -
+        2 to 3                          -                   2
+        4 to 5                          -                   3
+        6 to 7                          0                   3
+        8 to 9                          0                   4
+        10 to 12                        1                   4
+        13 to 14                        1                   5
+        15 to 16                        2                   5
+        17 to 18                        2                   6
+        19 to 20                        3                   6
+
+      """
+  })
+}
+
+test "another column needn't be UTF-8" with scenarios {
+  with_tool(() => {
+    write_file("sheet", concat(["Customer,Result\nCaf", [u8(0xe9)], ",x\n"]))
+    expect report_of("--column Result --results-file sheet") == report_of("--results x")
+  })
+}
+
+test "a column needs a results file" with scenarios {
+  with_tool(() => {
+    expect_refusal("{each("", "--results ..x")} --column Result", "--column needs --results-file")
+  })
+}
+
+test "a refused sheet gives no report or chart, even after the verdict" with scenarios {
+  with_tool(() => {
+    (name, sheet, problem) = each(
+      ("Outcome", "File,Result,Outcome date\nL-1,ok,\n", `row 1: no column is headed "Outcome"`),
+      (
+        "Finding",
+        "File,Finding,finding\nL-1,ok,ok\n",
+        `row 1: more than one column is headed "Finding"`,
+      ),
+      (
+        "Result",
+        "File,Result,Note\nL-1,ok,\"Two\nlines\"\nL-2,xx,\nL-3,ok,\n",
+        `row 3: "xx" isn't a result. Write ok or . for a clean file, and error or x for an error`,
+      ),
+      ("Result", "Result\nx\nx\nx\n\nx\n", "row 5: {missing_in_sheet}"),
+      ("Result", "Result,Note\nok,\"Unsigned\nx,\n", "row 2: a quote isn't closed"),
+    )
+    (source, place) = each(("sample.csv", `"sample.csv": `), ("-", ""))
+    write_file("sample.csv", sheet)
+    options = "--column {name} --results-file {source} --svg {each("chart.svg", "-")}"
+    expect run_command("{usual_plan} {options}", input: sheet)
+      == CommandResult { exit_code: 2, stderr: "when-to-stop: {place}{problem}\n" }
+    expect read_file("chart.svg") is none
+  })
+}
+
+const missing_in_sheet = "a result is missing, though a later file has one"
