@@ -827,3 +827,91 @@ test "a refused sheet gives no report or chart, even after the verdict" with sce
 }
 
 const missing_in_sheet = "a result is missing, though a later file has one"
+
+// One file's row, with any text at all in the other columns.
+type SheetRow { finding: Finding?, spelling: u8, before: Text, after: Text, is_all_quoted: Bool }
+
+fn SheetRow.result(self) -> Text {
+  spellings: List<Text> = match @finding {
+    none => ["", " ", "   "]
+    some(:clean) => [".", "ok", " OK", "Clean "]
+    some(:error) => ["x", " X ", "error", "ERROR"]
+  }
+
+  spellings[@spelling % spellings.size]
+}
+
+type Sheet { rows: List<SheetRow>, position: u8, has_cr: Bool, has_byte_order_mark: Bool }
+
+fn Sheet.line(self, result: Str, before: Str, after: Str, is_all_quoted: Bool) -> Text {
+  var cells: List<Text> = [before, after]
+  cells.insert(@position % 3, result)
+  if not is_all_quoted
+      and cells.all(cell => not cell.bytes.any(mark => mark is '"' | ',' | '\r' | '\n')) {
+    return cells.join(",")
+  }
+
+  cells.map(cell => "\"{cell.replace("\"", "\"\"")}\"").join(",")
+}
+
+fn Sheet.saved(self) -> Text {
+  var text = if @has_byte_order_mark { "\u{feff}" } else { "" }
+  text.add(@line("Result", "File", "Note", false))
+  for row in @rows {
+    text.add(if @has_cr { "\r\n" } else { "\n" })
+    text.add(@line(row.result(), row.before, row.after, row.is_all_quoted))
+  }
+
+  text
+}
+
+// Returns the options that read these sheets.
+fn write_sheets(sheets: [Sheet]) -> Text {
+  var options = "--column Result"
+  for at, sheet in sheets {
+    write_file("sheet{at}", sheet.saved())
+    options.add(" --results-file sheet{at}")
+  }
+
+  options
+}
+
+test "a sheet gives its column's report and chart, whatever the other cells say" (
+  sheet: Sheet,
+  svg: Bool,
+) with scenarios {
+  with_tool(() => {
+    rows = sheet.rows.sorted_by(row => row.finding is none)
+    options = write_sheets([Sheet { ..sheet, rows }])
+    names = rows.filter_map(row => row.finding?.name).join(" ")
+    output = if svg { "--svg -" } else { "" }
+    expect report_of("{options} {output}") == report_of("--results='{names}' {output}")
+  })
+}
+
+test "each file in any sheets is counted in its place, or they're refused" (
+  first: Sheet,
+  others: List<Sheet>,
+) with scenarios {
+  with_tool(() => {
+    sheets = [first] + others
+    options = write_sheets(sheets)
+    var cells = List<Finding?>(), places = List<Text>()
+    for number, sheet in sheets {
+      for at, row in sheet.rows {
+        cells.push(row.finding)
+        places.push("\"sheet{number}\": row {at + 2}")
+      }
+    }
+
+    if cells.find(none) is some(blank) and cells[blank..].any(cell => cell is not none) {
+      expect run_command("{usual_plan} {options}") == CommandResult {
+        exit_code: 2,
+        stderr: "when-to-stop: {places[blank]}: {missing_in_sheet}\n",
+      }
+    } else {
+      names = cells.filter_map(cell => cell?.name).join(" ")
+      expect report_of(options) == report_of("--results='{names}'")
+    }
+  })
+}

@@ -75,3 +75,17 @@ test "a file with no result doesn't give its place to the next sheet's" {
     mistake: :missing,
   }
 }
+
+// Tries the note in other columns, and every way of adding up to `room` more characters to it.
+fn expect_note_is_ignored(note: Str, room: Int) {
+  quoted = "\"{note.replace("\"", "\"\"")}\""
+  is_plain =
+    not note.trim().starts_with("\"") and not note.bytes.any(mark => mark is ',' | '\r' | '\n')
+  cell: Text = if is_plain { note } else { quoted }
+  sheet = "{cell},Result,{quoted}\n{quoted},ok,{cell}\n{cell},x,{cell}\r\n{cell},,{quoted}"
+  expect (note, results_of(sheet)) == (note, findings(".x"))
+  if room == 0 { return }
+  for mark in "x#\\\", \r\n".chars { expect_note_is_ignored("{note}{mark}", room - 1) }
+}
+
+test "no short note changes the results" { expect_note_is_ignored("", 5) }
