@@ -36,7 +36,12 @@ pub type Column {
   name: Text,
   pub readonly findings: List<Finding> = [],
   first_blank: Place? = none,
+  cells: ProofOnly<List<Finding?>> = proof_only([]),  // There's one for each file, checked or not.
 }
+  // Each file's result is counted in that file's own place, and nothing else is counted.
+  claim @findings.size <= @cells.size
+  claim every at in 0..@cells.size { @cells[at] == @findings.get(at) }
+  claim (@first_blank is none) == (@findings.size == @cells.size)
 
 pub fn Column.new(take name: Text) -> Column { Column { name } }
 
@@ -68,12 +73,17 @@ pub fn Column.add_sheet(edit self, take file: Text?, text: Str) {
 
 // A result after a blank cell is refused, since it would be counted as the blank file's.
 fn Column.add_file(edit self, finding: Finding?, place: Place) {
+  claim fails == (finding is not none and (old @cells).has(none))
+  claim if succeeds { @cells == old @cells + [finding] }
+
   if finding is some(found) {
     if @first_blank is some(blank) { fail BadRow { place: blank, mistake: :missing } }
     @findings.push(found)
   } else if @first_blank is none {
     @first_blank = place
   }
+
+  @cells = proof_only(@cells + [finding])
 }
 
 fn read_row(edit rows: csv.Reader, place: Place) -> Bool {
