@@ -65,3 +65,22 @@ review --max-sample 1000000 --close auto --results-file log --svg chart.svg > re
 expect_text report 'File 999,999 reached the accept limit of 499,999, under the closing rule.'
 expect_text chart.svg 'accept with at most 500,000 errors, otherwise reject'
 tail -n 1 report | grep -qE '^ +1,000,000 +500,000 +500,001$'
+
+# A sheet for the largest sample, through a pipe, gives the same report and chart as its results.
+awk 'BEGIN {
+  print "File,Result,Note"
+  for (file = 1; file <= 1000000; file++)
+    printf "L-%d,%s,\"Says \"\"x\"\",\nx\"\r\n", file, file % 2 ? "ok" : "x"
+}' > sheet.csv
+cat sheet.csv |
+  review --max-sample 1000000 --close auto --column Result --results-file - --svg sheet.svg > printed
+cmp printed report
+cmp sheet.svg chart.svg
+
+# A mistake in its last row is still found.
+echo L-1000001,pending, >> sheet.csv
+code=0
+review --max-sample 20 --column Result --results-file sheet.csv > printed 2> message || code=$?
+[ "$code" = 2 ]
+[ ! -s printed ]
+expect_text message 'row 1000002: "pending"'
