@@ -44,6 +44,7 @@ That saves the chart above, and prints:
 | `--max-sample` | The most files to check, up to 1,000,000. A review that gets there between the lines has no verdict, unless there's a closing rule |
 | `--close N` or `--close auto` | Adds a [closing rule](#deciding-every-review), which decides every review |
 | `--results ..x.` or `--results-file FILE` | The results so far, if any. Repeat the option to add more, in order. `-` is standard input |
+| `--column NAME` | Reads each results file as a [CSV sheet](#reading-a-sheet), and takes the results from this column |
 | `--svg FILE` | Saves the chart. `-` prints it in place of the report |
 
 Rates and risks need a % sign, and may have six decimals. In the results, a clean file is `.`, `ok`
@@ -64,6 +65,36 @@ The test assumes that files are picked at random from a batch that's much larger
 A maximum of a million files usually takes under a second. Rates so close that reviews really run
 that long take from seconds to many minutes. The whole table is held in memory, at 40 to 280 MB for
 a million files, and it exits with 102 if it can't get that much.
+
+## Reading a sheet
+
+If you keep a row for each file in the sample, save the sheet as CSV, like example/sample.csv:
+
+    File,Result,Note
+    L-1041,ok,
+    L-1187,x,"Unsigned, undated"
+    L-1203,,
+
+Then name the column that holds the results:
+
+    tmp/when-to-stop --acceptable 2% --unacceptable 8% --reject-risk 5% --accept-risk 10% \
+      --max-sample 150 --column Result --results-file example/sample.csv
+
+The report begins:
+
+    No verdict yet: 1 error in 2 files
+      57 more clean files would accept the batch, at file 59.
+
+Each sheet's first row holds its headings, and just one of them must match the name, ignoring
+capitals in A to Z and spaces at either end. Each cell below it holds one result (`.`, `ok`, `clean`,
+`x` or `error`), or is blank if its file is still to be checked. Other text there is refused by its
+row number, with the headings as row 1.
+
+**Check the files in order.** A blank cell is refused as a missing result if a result follows it, in
+its own sheet or a later one, since that result would take its place.
+
+The other columns may hold any text, and a sheet has no comments. A cell in double quotes may hold
+commas, line ends and doubled quotes. Rows end in LF or CR LF.
 
 ## Deciding every review
 
@@ -131,6 +162,9 @@ Proved too:
   had, and reaches no limit without a verdict. The files shown take in all of it, the way to
   acceptance, and a limit for each verdict that the plan can give. That's about counts: turning them
   into pixels is only tested.
+- With `--column`, each result is counted in its own file's place, across all the sheets, and a
+  result is refused for a gap exactly when a blank cell came before it. That's about the cells once
+  they're read: finding them in the CSV, and reading their words, are only tested.
 
 The proofs are about runs that finish. They don't rule out a crash, or running out of memory.
 
@@ -152,6 +186,9 @@ Only tested:
 - That every result outside a comment is read in its place, or the input is refused. The tests
   compare every text of up to six marks, commas, spaces and so on with a model, and try generated
   sheets with gaps, and a spreadsheet's error values.
+- That a sheet gives the same report and chart as its column's results, whatever the other columns
+  say. The tests try generated sheets, every note of up to five quotes, commas, line ends and so on,
+  and a sheet of a million files.
 - Reading the options, the borderline rate, the warnings, the wording of the report, and the rest of
   the drawing.
 
