@@ -128,13 +128,17 @@ dashed where it takes over, and a verdict that's short of Wald's line says "unde
 
 ## What's proved, and what's tested
 
-Proved, for any plan's table of limits and any results:
+The proofs are about counts, limits and verdicts. Reading your options and results, and turning the
+answers into the report's words and the chart's pixels, are only tested. The proofs don't rule out a
+crash, or running out of memory.
+
+Proved, for any plan and any results:
 
 - The verdict comes at the first limit that's reached, and later results never change it.
 - The number of clean files that you're told would accept the batch does accept it, and no results
   accept it sooner. If you're told that it can't be accepted, no results accept it.
-- An unfinished review is found to have no verdict left exactly when no further results could
-  accept or reject it. Choosing the sentence that says so is only tested.
+- You're told that an unfinished review can't be accepted or rejected exactly when no further
+  results could do either.
 - Turning a clean file into an error never gains an acceptance or avoids a rejection.
 - No batch is rejected without an error, or accepted without a file being checked.
 - No count both accepts and rejects, and checking another file never lowers a limit.
@@ -148,25 +152,21 @@ Proved, for any allowed closing number and any results:
 
 Proved too:
 
-- Before any closing rule is added, the table is Wald's for the plan's own rates and risks, at every
-  file, even for a count that's exactly on a line. So its verdict comes at the first of Wald's
-  boundaries that's reached. **This supposes one thing that's only tested:** that a floating-point
-  sum of logarithms has the right sign whenever it isn't too close to call. The exact arithmetic for
-  the close calls is proved.
-- The forecasts for the acceptable, borderline and unacceptable rates are worked out at those rates,
-  from the same plan as the verdict. Their arithmetic, which includes turning each rate into a
-  float, and printing them are only tested.
+- With no closing rule, the limits and the verdict are Wald's for your rates and risks, even for a
+  count that's exactly on a line. **This supposes one thing that's only tested:** that a
+  floating-point sum of logarithms puts a count on the right side of a line whenever it isn't too
+  close to call. The exact arithmetic for the close calls is proved.
+- The forecasts for the acceptable, borderline and unacceptable rates use the same plan as the
+  verdict, each at its own rate. All of their arithmetic is only tested.
 - Grouping files into the report's rows and the chart's marks skips no file and changes no limit,
-  and a limit is left blank only if no count can reach it. Writing them out is only tested.
+  and a limit is left blank only if no count can reach it.
 - The staircase runs from zero to the review's last count, through just the counts that the review
-  had, and reaches no limit without a verdict. The files shown take in all of it, the way to
-  acceptance, and a limit for each verdict that the plan can give. That's about counts: turning them
-  into pixels is only tested.
-- With `--column`, each result is counted in its own file's place, across all the sheets, and a
-  result is refused for a gap exactly when a blank cell came before it. That's about the cells once
-  they're read: finding them in the CSV, and reading their words, are only tested.
-
-The proofs are about runs that finish. They don't rule out a crash, or running out of memory.
+  had, and reaches no limit without a verdict.
+- The chart covers enough files for the whole staircase, the way to acceptance, and a limit for each
+  verdict that the plan can give.
+- With `--column`, the cells that are read count as one file each, in order, and a result is refused
+  for a gap exactly when a blank cell was read before it. That every row of every sheet is read, in
+  order and from the right column, is only tested.
 
 Only tested:
 
@@ -183,14 +183,14 @@ Only tested:
   closed form and a few exact figures for long plans. The curves are read back from the SVG.
 - That `--close auto` misses no larger number, and that no smaller maximum would do than the one
   that's named. The tests try every number at maximums of up to 3,000, and every maximum up to 210.
-- That every result outside a comment is read in its place, or the input is refused. The tests
-  compare every text of up to six marks, commas, spaces and so on with a model, and try generated
-  sheets with gaps, and a spreadsheet's error values.
-- That a sheet gives the same report and chart as its column's results, whatever the other columns
-  say. The tests try generated sheets, every note of up to five quotes, commas, line ends and so on,
-  and a sheet of a million files.
-- Reading the options, the borderline rate, the warnings, the wording of the report, and the rest of
-  the drawing.
+- That without `--column`, every result outside a comment is read in order, or the input is refused.
+  The tests compare every text of up to six marks, commas, spaces and so on with a model, and try
+  generated lines with blank cells, and a spreadsheet's error values.
+- That a properly quoted sheet gives the same report and chart as its column's results, whatever the
+  other columns say. The tests try generated sheets, every note of up to five quotes, commas, line
+  ends and so on, and a sheet of a million files. **In CSV that's typed by hand, a stray quote or an
+  unquoted comma can hide a result without warning.** REVIEWS.md has examples.
+- The borderline rate and the warnings.
 
 Checked on every run: that the rates, the risks and the maximum are in range, that the acceptable
 rate is the lower one, and that the risks add up to under 100%. A maximum is only said to keep both
