@@ -915,3 +915,34 @@ test "each file in any sheets is counted in its place, or they're refused" (
     }
   })
 }
+
+// The sheet has to be refused by this row, with no report or chart.
+fn expect_refused_row(sheet: Str, row: Int, problem: Str) {
+  write_file("sample.csv", sheet)
+  expect run_command("{usual_plan} --column Result --results-file sample.csv --svg chart.svg")
+    == CommandResult {
+      exit_code: 2,
+      stderr: "when-to-stop: \"sample.csv\": row {row}: {problem}\n",
+    }
+
+  expect read_file("chart.svg") is none
+}
+
+const ditto_mark = "a quote that may be a ditto mark joins this row to the next. "
+  + "Write the cell's text in its place"
+
+test "ditto marks don't hide the row between them" with scenarios {
+  with_tool(() => {
+    clean = List.filled_by(80, at => "L-{at + 4},ok,\n").join("")
+    expect_refused_row(
+      "File,Result,Note\nL-1,x,Unsigned\nL-2,x,\"\nL-3,x,\"\n{clean}",
+      3,
+      ditto_mark,
+    )
+    expect_refused_row(
+      "File,Note,Result\r\nL-1,,ok\r\nL-2,Unsigned,x\r\nL-3, \" ,x\r\nL-4, \" ,x\r\n",
+      4,
+      ditto_mark,
+    )
+  })
+}
