@@ -89,3 +89,22 @@ fn expect_note_is_ignored(note: Str, room: Int) {
 }
 
 test "no short note changes the results" { expect_note_is_ignored("", 5) }
+
+// A sheet that's typed by hand has one line for each file, whatever its quotes make of it.
+fn expect_read_or_refused(sheet: Str, meant: [Finding]) {
+  found = results_of(sheet) catch _ { return }
+  expect (sheet, found) == (sheet, meant)
+}
+
+const typed_notes: List<Text> = ["", "Unsigned", `"`, ` " `, "\"\t", `5" binder`, `"Late, torn"`]
+
+test "no ditto marks in a column lose a result" {
+  (is_last, row_end) = (each(true, false), each("\n", "\r\n"))
+  var sheet = if is_last { "Result,Note" } else { "Note,Result" }
+  for result in ["x", "ok", "x"] {
+    note = each(typed_notes)
+    sheet.add(if is_last { "{row_end}{result},{note}" } else { "{row_end}{note},{result}" })
+  }
+
+  expect_read_or_refused(sheet, findings("x.x"))
+}
