@@ -2,10 +2,7 @@
 
 ## Open questions about the spec
 
-- **May a file in a sheet be left unchecked while later ones have results?** The ticket for
-  `--column` says that a blank cell's row adds no result. But the next result would then take its
-  place, against rule 8. So a blank cell is refused as a missing result if any result follows it,
-  in its own sheet or a later one.
+None.
 
 ## Rules that must always hold
 
@@ -29,7 +26,9 @@
 11. If I'm told that a maximum sample keeps both risks, running it with `--close auto` gives no
     warning, and no smaller maximum would do.
 12. A sheet that's read gives the same report and chart as its column's results given by `--results`.
-13. What the cells of a sheet's other columns say never changes my report or chart.
+13. If a sheet is read, what the cells of its other columns say never changes my report or chart.
+14. A properly quoted sheet is never refused for what its other columns say, unless a cell looks like
+    a pair of ditto marks, by the rule in README.md.
 
 ## Other rules that a user would notice
 
@@ -52,6 +51,8 @@
 - A sheet is refused, by row, where it's unclear where a cell or a row ends, since results could be
   hidden there. That's a CR alone outside quotes, a quote that's never closed, or more text after a
   quoted part that holds a line end or a doubled quote, or ends in a comma.
+- In the rule for ditto marks, a tab counts as a space, and a line end is LF or CR LF. The rule
+  covers the headings and the results' own column too.
 - A review that can no longer be accepted is still unfinished, until it's rejected or reaches the
   maximum. That's so even once it can't be rejected either: the report and the chart then say that
   no verdict can come, but later results still count, and the forecasts still run to the maximum.

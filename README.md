@@ -91,10 +91,17 @@ capitals in A to Z and spaces at either end. Each cell below it holds one result
 row number, with the headings as row 1.
 
 **Check the files in order.** A blank cell is refused as a missing result if a result follows it, in
-its own sheet or a later one, since that result would take its place.
+its own sheet or a later one, since that result would take its place. That's so even after the
+verdict.
 
 The other columns may hold any text, and a sheet has no comments. A cell in double quotes may hold
 commas, line ends and doubled quotes. Rows end in LF or CR LF.
+
+**Don't type `"` as a ditto mark.** In CSV, two of them make one cell of the rows between. So in any
+column, a quoted cell that holds a line end is refused if its opening quote is followed, spaces
+aside, by a comma or the line's end. The message names the row where it opens. Other notes of several
+lines are read, so **other pairs of stray quotes can still join rows** without warning, as a note of
+`"Unsigned` does with a later one of `5"`.
 
 ## Deciding every review
 

@@ -18,6 +18,12 @@ pub fn findings(marks: Str) -> List<Finding> {
   marks.bytes.map(mark => if mark == 'x' { Finding.error } else { Finding.clean })
 }
 
+// The one kind of note that a properly quoted sheet is refused for: it has several lines, and the
+// first is blank up to its end or its first comma.
+pub fn is_like_ditto_marks(note: Str) -> Bool {
+  note.has('\n') and note.lines()[0].cut(',').0.bytes.all(mark => mark is ' ' | '\t')
+}
+
 pub const varied_terms: List<Text> = [
   "2% 8% 5% 10%",
   "1% 6% 5% 10%",

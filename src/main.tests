@@ -1,5 +1,6 @@
 // These tests run the real main on a simulated machine.
 import server/scenarios { CommandResult, read_file, run_command, write_file }
+import ./helpers { is_like_ditto_marks }
 import ./review { Finding }
 
 const usual_plan =
@@ -841,6 +842,10 @@ fn SheetRow.result(self) -> Text {
   spellings[@spelling % spellings.size]
 }
 
+fn SheetRow.has_ditto_marks(self) -> Bool {
+  is_like_ditto_marks(@before) or is_like_ditto_marks(@after)
+}
+
 type Sheet { rows: List<SheetRow>, position: u8, has_cr: Bool, has_byte_order_mark: Bool }
 
 fn Sheet.line(self, result: Str, before: Str, after: Str, is_all_quoted: Bool) -> Text {
@@ -885,7 +890,14 @@ test "a sheet gives its column's report and chart, whatever the other cells say"
     options = write_sheets([Sheet { ..sheet, rows }])
     names = rows.filter_map(row => row.finding?.name).join(" ")
     output = if svg { "--svg -" } else { "" }
-    expect report_of("{options} {output}") == report_of("--results='{names}' {output}")
+    if rows.find_where(row => row.has_ditto_marks()) is some(at) {
+      expect run_command("{usual_plan} {options} {output}") == CommandResult {
+        exit_code: 2,
+        stderr: "when-to-stop: \"sheet0\": row {at + 2}: {ditto_mark}\n",
+      }
+    } else {
+      expect report_of("{options} {output}") == report_of("--results='{names}' {output}")
+    }
   })
 }
 
@@ -896,11 +908,14 @@ test "each file in any sheets is counted in its place, or they're refused" (
   with_tool(() => {
     sheets = [first] + others
     options = write_sheets(sheets)
-    var cells = List<Finding?>(), places = List<Text>()
+    var cells = List<Finding?>(), places = List<Text>(), ditto_place: Text? = none
     for number, sheet in sheets {
       for at, row in sheet.rows {
+        place = "\"sheet{number}\": row {at + 2}"
+        if ditto_place is none and row.has_ditto_marks() { ditto_place = place }
+        if ditto_place is not none { break }  // Only the first mistake is reported.
         cells.push(row.finding)
-        places.push("\"sheet{number}\": row {at + 2}")
+        places.push(place)
       }
     }
 
@@ -909,6 +924,9 @@ test "each file in any sheets is counted in its place, or they're refused" (
         exit_code: 2,
         stderr: "when-to-stop: {places[blank]}: {missing_in_sheet}\n",
       }
+    } else if ditto_place is some(place) {
+      expect run_command("{usual_plan} {options}")
+        == CommandResult { exit_code: 2, stderr: "when-to-stop: {place}: {ditto_mark}\n" }
     } else {
       names = cells.filter_map(cell => cell?.name).join(" ")
       expect report_of(options) == report_of("--results='{names}'")

@@ -11,6 +11,7 @@ pub type Mistake =
   | no_heading(name: Text)
   | repeated_heading(name: Text)
   | malformed(csv.ErrorKind)
+  | ditto_mark
   | unknown(cell: Text)
   | missing
 
@@ -22,6 +23,7 @@ pub BadRow is Shown {
       :no_heading(name) => "no column is headed \"{system.unquoted_line(name)}\""
       :repeated_heading(name) => "more than one column is headed \"{system.unquoted_line(name)}\""
       :malformed(kind) => "{kind.message()}"
+      :ditto_mark => "a quote that may be a ditto mark joins this row to the next. Write the cell's text in its place"
       :unknown(cell) => "{cell} isn't a result. {how_to_write}"
       :missing => "a result is missing, though a later file has one"
     }
@@ -87,7 +89,22 @@ fn Column.add_file(edit self, finding: Finding?, place: Place) {
 }
 
 fn read_row(edit rows: csv.Reader, place: Place) -> Bool {
-  rows.next() catch e { fail BadRow { place, mistake: :malformed(e.kind) } }
+  has_row = rows.next() catch e { fail BadRow { place, mistake: :malformed(e.kind) } }
+  if has_row and rows.row.any(cell => may_be_ditto_marks(cell)) {
+    fail BadRow { place, mistake: :ditto_mark }
+  }
+
+  has_row
+}
+
+const spaces = ascii_set(" \t")
+
+// A ditto mark is a quote that's alone in its cell. To CSV, it opens a cell that takes in every row
+// up to the next quote.
+fn may_be_ditto_marks(quoted: Str) -> Bool {
+  if not quoted.has('\n') { return false }
+  start = quoted[quoted.bytes.skip(0, spaces)..]
+  start.starts_with(",") or start.starts_with("\n") or start.starts_with("\r\n")
 }
 
 fn Column.position_in(self, headings: [Text], place: Place) -> Int {

@@ -1,4 +1,4 @@
-import ./helpers { findings }
+import ./helpers { findings, is_like_ditto_marks }
 
 fn results_of(sheet: Str, name: Str = "Result") -> List<Finding> {
   var column = Column(name)
@@ -83,7 +83,12 @@ fn expect_note_is_ignored(note: Str, room: Int) {
     not note.trim().starts_with("\"") and not note.bytes.any(mark => mark is ',' | '\r' | '\n')
   cell: Text = if is_plain { note } else { quoted }
   sheet = "{cell},Result,{quoted}\n{quoted},ok,{cell}\n{cell},x,{cell}\r\n{cell},,{quoted}"
-  expect (note, results_of(sheet)) == (note, findings(".x"))
+  if is_like_ditto_marks(note) {
+    expect_mistake(sheet, 1, :ditto_mark)
+  } else {
+    expect (note, results_of(sheet)) == (note, findings(".x"))
+  }
+
   if room == 0 { return }
   for mark in "x#\\\", \r\n".chars { expect_note_is_ignored("{note}{mark}", room - 1) }
 }
@@ -107,4 +112,9 @@ test "no ditto marks in a column lose a result" {
   }
 
   expect_read_or_refused(sheet, findings("x.x"))
+}
+
+test "a ditto mark is refused in any column, by the row where it opens" {
+  row = each("\",x,\n\",x,", "L-2,\"\nx\",", "L-2,x,\" \t\r\nL-3,x,\"")
+  expect_mistake("File,Result,Note\nL-1,ok,\"Two\nlines\"\n{row}\n", 3, :ditto_mark)
 }
