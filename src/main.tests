@@ -964,3 +964,13 @@ test "ditto marks don't hide the row between them" with scenarios {
     )
   })
 }
+
+test "a missing quote doesn't hide its row's result" with scenarios {
+  with_tool(() => {
+    start = "Customer,Result,Note\nA,x,\nB,x,\n"
+    problem = "there's text after a cell's closing quote"
+    row = each(`"Mill Lane,x," Unsigned"`, `"Mill Lane, x, "Unsigned"`, `"Mill Lane,x,5" binder`)
+    expect_refused_row("{start}{row}\n", 4, problem)
+    expect_refused_row("{start}C,x,\nD,ok,\"Smith, J\" signed it\n", 5, problem)
+  })
+}
