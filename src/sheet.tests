@@ -118,3 +118,20 @@ test "a ditto mark is refused in any column, by the row where it opens" {
   row = each("\",x,\n\",x,", "L-2,\"\nx\",", "L-2,x,\" \t\r\nL-3,x,\"")
   expect_mistake("File,Result,Note\nL-1,ok,\"Two\nlines\"\n{row}\n", 3, :ditto_mark)
 }
+
+const notes_with_quotes: List<Text> = [
+  `"Late"`,
+  `" Late"`,
+  `"Late, torn"`,
+  `"Says ""x"""`,
+  "\"Two\nlines\"",
+  `5" binder`,
+  `"Unsigned" it says`,
+]
+
+test "no missing closing quote loses a result" {
+  (customer, comma) = (each(`"Mill Lane`, `"Mill Lane, Ltd`, `"`), each(",", ", ", "\t, "))
+  row = [customer, "x", each(notes_with_quotes)].join(comma)
+  (next, meant) = each(("", ".x"), ("\nB,,", ".x"), ("\nB,ok,\"Late\"", ".x."))
+  expect_read_or_refused("Customer,Result,Note\nA,ok,\n{row}{next}", findings(meant))
+}
