@@ -50,7 +50,7 @@ None.
   are ignored, and a quote inside an unquoted cell, as in `5" binder`, is ordinary text.
 - A sheet is refused, by row, where it's unclear where a cell or a row ends, since results could be
   hidden there. That's a CR alone outside quotes, a quote that's never closed, or more text after a
-  quoted part that holds a line end or a doubled quote, or ends in a comma.
+  quoted part that holds a comma, a CR, an LF or a doubled quote.
 - In the rule for ditto marks, a tab counts as a space, and a line end is LF or CR LF. The rule
   covers the headings and the results' own column too.
 - A review that can no longer be accepted is still unfinished, until it's rejected or reaches the

@@ -95,7 +95,9 @@ its own sheet or a later one, since that result would take its place. That's so 
 verdict.
 
 The other columns may hold any text, and a sheet has no comments. A cell in double quotes may hold
-commas, line ends and doubled quotes. Rows end in LF or CR LF.
+commas, line ends and doubled quotes. Rows end in LF or CR LF. More text after the closing quote is
+refused if the quoted part holds any of those, as in `"Smith, J" signed it`, since that's how a
+missing quote looks. `5" binder` and `"Unsigned" it says` are read as they're written.
 
 **Don't type `"` as a ditto mark.** In CSV, two of them make one cell of the rows between. So in any
 column, a quoted cell that holds a line end is refused if its opening quote is followed, spaces

@@ -1,8 +1,10 @@
 // Reads the results so far from one column of sheets that were saved as CSV.
 import csv
+import scan { Scanner }
 import system
 import ./results { how_to_write, read_word }
 import ./review { Finding }
+import ./rows { next_row, spaces }
 
 // Standard input has no file name. The headings are row 1.
 pub data Place { file: Text?, row: Int }
@@ -47,27 +49,17 @@ pub type Column {
 
 pub fn Column.new(take name: Text) -> Column { Column { name } }
 
-// A sheet that's edited by hand has quotes that strict CSV forbids, as in `5" binder`. These
-// repairs allow them in the other columns, except where they may have run two rows together.
-const leniency = csv.Leniency { quotes: :allow_stray, trim_around_quotes: true }
-
 pub fn Column.add_sheet(edit self, take file: Text?, text: Str) {
-  strict = csv.repair(text.trim_prefix("\u{feff}"), ',', leniency)
-  var rows = csv.reader_with_blank_lines(strict, ','), place = Place { file, row: 1 }
-  _ = read_row(edit rows, place)  // An empty sheet has no headings.
-  position = @position_in(rows.row, place)
-  has_other_columns = rows.row.size > 1
+  var sheet = scan.new(text.trim_prefix("\u{feff}")), place = Place { file, row: 1 }
+  headings = read_row(edit sheet, place) else []  // An empty sheet has no headings.
+  position = @position_in(headings, place)
   loop {
     place.row += 1
-    if not read_row(edit rows, place) { return }
+    cells = read_row(edit sheet, place) else return
 
     // A blank line is a file's row only if this column is all that the sheet has.
-    if has_other_columns and rows.row is [only] and only.trim().is_empty() { continue }
-    finding = if rows.row.get(position) is some(cell) {
-      read_cell(cell.trim(), place)
-    } else {
-      none
-    }
+    if headings.size > 1 and cells is [only] and only.trim().is_empty() { continue }
+    finding = if cells.get(position) is some(cell) { read_cell(cell.trim(), place) } else { none }
 
     @add_file(finding, place)
   }
@@ -88,16 +80,12 @@ fn Column.add_file(edit self, finding: Finding?, place: Place) {
   @cells = proof_only(@cells + [finding])
 }
 
-fn read_row(edit rows: csv.Reader, place: Place) -> Bool {
-  has_row = rows.next() catch e { fail BadRow { place, mistake: :malformed(e.kind) } }
-  if has_row and rows.row.any(cell => may_be_ditto_marks(cell)) {
-    fail BadRow { place, mistake: :ditto_mark }
-  }
-
-  has_row
+fn read_row(edit sheet: Scanner, place: Place) -> List<Text>? {
+  row = next_row(edit sheet) catch kind { fail BadRow { place, mistake: :malformed(kind) } }
+  cells = try row
+  if cells.any(cell => may_be_ditto_marks(cell)) { fail BadRow { place, mistake: :ditto_mark } }
+  cells
 }
-
-const spaces = ascii_set(" \t")
 
 // A ditto mark is a quote that's alone in its cell. To CSV, it opens a cell that takes in every row
 // up to the next quote.

@@ -131,7 +131,9 @@ const notes_with_quotes: List<Text> = [
 
 test "no missing closing quote loses a result" {
   (customer, comma) = (each(`"Mill Lane`, `"Mill Lane, Ltd`, `"`), each(",", ", ", "\t, "))
-  row = [customer, "x", each(notes_with_quotes)].join(comma)
   (next, meant) = each(("", ".x"), ("\nB,,", ".x"), ("\nB,ok,\"Late\"", ".x."))
-  expect_read_or_refused("Customer,Result,Note\nA,ok,\n{row}{next}", findings(meant))
+  before = "Customer,Result,Note\nA,ok,\n{customer}"
+  after = "{comma}x{comma}{each(notes_with_quotes)}{next}"
+  expect results_of("{before}\"{after}") == findings(meant)
+  expect_read_or_refused("{before}{after}", findings(meant))
 }
