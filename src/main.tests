@@ -974,3 +974,23 @@ test "a missing quote doesn't hide its row's result" with scenarios {
     expect_refused_row("{start}C,x,\nD,ok,\"Smith, J\" signed it\n", 5, problem)
   })
 }
+
+test "a comma too many or too few doesn't leave a file unchecked" with scenarios {
+  with_tool(() => {
+    expect_refused_row(
+      "File,Customer,Note,Result\nL-1,A,,x\nL-2,B,,x\nL-3,Mill Lane, Ltd,,x\n",
+      4,
+      "it has 5 cells, but the sheet has 4 headings",
+    )
+    expect_refused_row(
+      "File,Customer,Note,Result,Initials\nL-1,A,,x,\nL-2,B,,x,\nL-3,Mill Lane, Ltd,,x,\n",
+      4,
+      "it has 6 cells, but the sheet has 5 headings",
+    )
+    expect_refused_row(
+      "File,Note,Result\nA,,x\nB,,x\nC,x\n",
+      4,
+      "it has 2 cells, but the sheet has 3 headings",
+    )
+  })
+}
