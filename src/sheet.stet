@@ -50,6 +50,12 @@ pub type Column {
 pub fn Column.new(take name: Text) -> Column { Column { name } }
 
 pub fn Column.add_sheet(edit self, take file: Text?, text: Str) {
+  // Each row that stands for a file has one cell under each heading.
+  claim before Column.add_file {
+    last read_row returned some(cells)
+      and any Column.position_in(_, names, _) returned _ { cells.size == names.size }
+  }
+
   var sheet = scan.new(text.trim_prefix("\u{feff}")), place = Place { file, row: 1 }
   headings = read_row(edit sheet, place) else []  // An empty sheet has no headings.
   position = @position_in(headings, place)

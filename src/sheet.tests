@@ -137,3 +137,20 @@ test "no missing closing quote loses a result" {
   expect results_of("{before}\"{after}") == findings(meant)
   expect_read_or_refused("{before}{after}", findings(meant))
 }
+
+test "no comma or quote that's added or left out, anywhere in a row, loses a result" {
+  (position, note) = (each(0..=3), each(notes_with_quotes + [""]))
+  var headings: List<Text> = ["File", "Customer", "Note"]
+  var cells: List<Text> = [each("", "L-1"), each("", `"Mill Lane, Ltd"`), note]
+  headings.insert(position, "Result")
+  cells.insert(position, "x")
+  (start, row) = ("{headings.join(",")}\n", cells.join(","))
+  expect results_of("{start}{row}") == findings("x")
+
+  for at in 0..=row.size {
+    for mark in [",", "\""] {
+      expect_read_or_refused("{start}{row[..at]}{mark}{row[at..]}", findings("x"))
+      expect_read_or_refused("{start}{row[..at]}{row[at..].trim_prefix(mark)}", findings("x"))
+    }
+  }
+}
