@@ -29,6 +29,7 @@ None.
 13. If a sheet is read, what the cells of its other columns say never changes my report or chart.
 14. A properly quoted sheet is never refused for what its other columns say, unless a cell looks like
     a pair of ditto marks, by the rule in README.md.
+15. A sheet that's read has one cell under each heading in every row, blank lines aside.
 
 ## Other rules that a user would notice
 
@@ -43,9 +44,8 @@ None.
 - If a rate, a risk, `--max-sample`, `--column` or `--svg` is given twice, the last one is used.
 - A line of results, and any comment on it, ends at any of Unicode's line ends: LF, CR LF, CR alone,
   VT, FF, NEL, U+2028 or U+2029. A sheet's row ends only at LF or CR LF.
-- A sheet's row may have more or fewer cells than there are headings. One that stops short of the
-  column is blank there. A blank line is a blank cell in a sheet of one column. In a wider sheet it
-  stands for no file, though it has a row number.
+- A sheet's blank line may hold spaces and tabs, and has a row number. A line of just `""` or `,`
+  isn't blank, so it needs a cell under each heading.
 - Tabs and line ends around a heading or a result count as spaces. Spaces around a cell's quotes
   are ignored, and a quote inside an unquoted cell, as in `5" binder`, is ordinary text.
 - A sheet is refused, by row, where it's unclear where a cell or a row ends, since results could be

@@ -94,6 +94,10 @@ row number, with the headings as row 1.
 its own sheet or a later one, since that result would take its place. That's so even after the
 verdict.
 
+A row with more or fewer cells than there are headings is refused, even if the extra or missing ones
+are blank. A wholly blank line is a blank cell in a sheet of one column. **In a wider sheet it's
+skipped,** so don't let one stand for a file that's still to be checked.
+
 The other columns may hold any text, and a sheet has no comments. A cell in double quotes may hold
 commas, line ends and doubled quotes. Rows end in LF or CR LF. More text after the closing quote is
 refused if the quoted part holds any of those, as in `"Smith, J" signed it`, since that's how a
@@ -173,9 +177,10 @@ Proved too:
   had, and reaches no limit without a verdict.
 - The chart covers enough files for the whole staircase, the way to acceptance, and a limit for each
   verdict that the plan can give.
-- With `--column`, the cells that are read count as one file each, in order, and a result is refused
-  for a gap exactly when a blank cell was read before it. That every row of every sheet is read, in
-  order and from the right column, is only tested.
+- With `--column`, a row stands for a file only if it has as many cells as there are headings. The
+  cells that are read count as one file each, in order, and a result is refused for a gap exactly
+  when a blank cell was read before it. Dividing a sheet into rows and cells is only tested, and so
+  is that every row is read or refused, in order and from the right column.
 
 Only tested:
 
@@ -196,9 +201,11 @@ Only tested:
   The tests compare every text of up to six marks, commas, spaces and so on with a model, and try
   generated lines with blank cells, and a spreadsheet's error values.
 - That a properly quoted sheet gives the same report and chart as its column's results, whatever the
-  other columns say. The tests try generated sheets, every note of up to five quotes, commas, line
-  ends and so on, and a sheet of a million files. **In CSV that's typed by hand, a stray quote or an
-  unquoted comma can hide a result without warning.** REVIEWS.md has examples.
+  other columns say, unless it's refused by the rule for ditto marks. The tests try generated sheets,
+  every note of up to five quotes, commas, line ends and so on, and a sheet of a million files.
+- That a slip in a typed sheet loses no result. The tests try ditto marks down a column, and one
+  comma or quote too many or too few at each place in a row. **Two slips can still hide a result,**
+  such as stray quotes that join rows, or a comma too many and one too few in the same row.
 - The borderline rate and the warnings.
 
 Checked on every run: that the rates, the risks and the maximum are in range, that the acceptable

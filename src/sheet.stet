@@ -14,6 +14,7 @@ pub type Mistake =
   | repeated_heading(name: Text)
   | malformed(csv.ErrorKind)
   | ditto_mark
+  | wrong_length(cells: Int, headings: Int)
   | unknown(cell: Text)
   | missing
 
@@ -26,6 +27,8 @@ pub BadRow is Shown {
       :repeated_heading(name) => "more than one column is headed \"{system.unquoted_line(name)}\""
       :malformed(kind) => "{kind.message()}"
       :ditto_mark => "a quote that may be a ditto mark joins this row to the next. Write the cell's text in its place"
+      :wrong_length(cells, headings) =>
+        "it has {count_of(cells, "cell")}, but the sheet has {count_of(headings, "heading")}"
       :unknown(cell) => "{cell} isn't a result. {how_to_write}"
       :missing => "a result is missing, though a later file has one"
     }
@@ -34,6 +37,8 @@ pub BadRow is Shown {
     "{file}: row {@place.row}: {problem}"
   }
 }
+
+fn count_of(count: Int, noun: Str) -> LogLine { system.unquoted_line(count.with_noun(noun)) }
 
 // The column with this heading, down each sheet in turn.
 pub type Column {
@@ -61,13 +66,16 @@ pub fn Column.add_sheet(edit self, take file: Text?, text: Str) {
   position = @position_in(headings, place)
   loop {
     place.row += 1
+    start = sheet.offset()
     cells = read_row(edit sheet, place) else return
 
     // A blank line is a file's row only if this column is all that the sheet has.
-    if headings.size > 1 and cells is [only] and only.trim().is_empty() { continue }
-    finding = if cells.get(position) is some(cell) { read_cell(cell.trim(), place) } else { none }
+    if headings.size > 1 and sheet.text_since(start).trim().is_empty() { continue }
+    if cells.size != headings.size {
+      fail BadRow { place, mistake: :wrong_length(cells.size, headings.size) }
+    }
 
-    @add_file(finding, place)
+    @add_file(read_cell(cells[position].trim(), place), place)
   }
 }
 

@@ -15,8 +15,18 @@ expect results_of("Result\n.\n OK \nClean\n\"X\"\n\terror\n\n \n") == findings("
 expect results_of("\u{feff}\"Result\",File\r\nx,L-1\r\nok,L-2") == findings("x.")
 expect results_of("File, Note, Result\nL-1, \"a, x, b\" , \"ok\"\n") == findings(".")
 
-test "a row may be longer or shorter than the headings" {
-  expect results_of("File,Result,Note\nL-1,x\nL-2,ok,,x\nL-3\n") == findings("x.")
+test "a row that's longer or shorter than the headings is refused, even for blank cells" {
+  (row, cells) = each(
+    ("L-2,x", 2),
+    ("L-2,ok,,x", 4),
+    ("L-2,ok,,", 4),
+    ("L-2", 1),
+    (",", 2),
+    (",,,", 4),
+    (`""`, 1),
+  )
+  expect_mistake("File,Result,Note\nL-1,x,\n{row}\n", 3, :wrong_length(cells, 3))
+  expect_mistake("Result\nok,\n", 2, :wrong_length(2, 1))
 }
 
 test "a heading is matched without its spaces or its capitals in A to Z" {
@@ -50,7 +60,7 @@ test "a sheet is refused where a quote or a CR could hide results" {
 }
 
 test "a file with no result doesn't give its place to the next" {
-  blank = each("L-2,,", "L-2, ,x", "L-2,\"\",", "L-2", ",,")
+  blank = each("L-2,,", "L-2, ,x", "L-2,\"\",", ",,")
   expect_mistake("File,Result,Note\nL-1,ok,\n{blank}\nL-3,,\nL-4,x,\n", 3, :missing)
 }
 
