@@ -994,3 +994,14 @@ test "a comma too many or too few doesn't leave a file unchecked" with scenarios
     )
   })
 }
+
+test "a file that's named twice doesn't count twice" with scenarios {
+  with_tool(() => {
+    write_file("monday.txt", "{".".repeat(18)}\n")
+    expect_refusal(
+      "--results-file monday.txt --results-file ./monday.txt --svg chart.svg",
+      `--results-file: "monday.txt" is given twice, the second time as "./monday.txt"`,
+    )
+    expect read_file("chart.svg") is none
+  })
+}
