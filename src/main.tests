@@ -1005,3 +1005,29 @@ test "a file that's named twice doesn't count twice" with scenarios {
     expect read_file("chart.svg") is none
   })
 }
+
+// The two files hold the same text, so only their identity tells them apart.
+table Alias    | path: Str        | file: Int {
+  monday       | "monday"         | 1
+  monday_here  | "./monday"       | 1
+  monday_round | "week/../monday" | 1
+  tuesday      | "week/tuesday"   | 2
+  tuesday_here | "week/./tuesday" | 2
+  piped        | "-"              | 3
+}
+
+test "each file counts once however it's named, or the run is refused" with scenarios {
+  with_tool(() => {
+    (column, text) = each(("", "ok\n"), ("--column Result", "Result\nok\n"))
+    write_file("monday", text)
+    write_file("week/tuesday", text)
+    aliases = List.filled_by(each(2, 3), _ => each(Alias.all))
+    options = column + aliases.map(alias => " --results-file {alias.path}").join("")
+    if Set.of(aliases.map(alias => alias.file)).size == aliases.size {
+      expect report_of(options, text) == report_of("--results {".".repeat(aliases.size)}")
+    } else {
+      run = run_command("{usual_plan} {options}", input: text)
+      expect run.exit_code == 2 and run.stdout == "" and run.stderr.contains(" is given twice")
+    }
+  })
+}

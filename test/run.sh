@@ -45,6 +45,30 @@ for input in log hard soft - /dev/stdin; do
   done
 done
 
+# No results file is counted twice, by whatever names or links it's given.
+expect_twice() {
+  code=0
+  review --max-sample 20 --results-file "$1" --results-file other --results-file "$2" \
+    --svg twice.svg > report 2> message || code=$?
+  [ "$code" = 2 ] && [ ! -s report ] && [ ! -e twice.svg ] ||
+    { echo "--results-file $1 --results-file $2 wasn't refused"; exit 1; }
+  expect_text message twice
+  for name in "$1" "$2"; do [ "$name" = - ] || expect_text message "$name"; done
+}
+
+cp log copy
+for first in log ./log hard soft - /dev/stdin; do
+  for second in log ./log hard soft - /dev/stdin; do expect_twice $first $second < log; done
+  review --max-sample 20 --results-file $first --results-file copy < log > report
+  expect_text report 'Not counted: 4 later results.'
+done
+
+# That's so however standard input was opened, and if some of it has been read.
+expect_twice - log <> log
+printf '# Monday\n..x\n' > headed
+{ read -r heading; expect_twice headed -; } < headed
+echo . | expect_twice - /dev/stdin
+
 # This plan has a count that's exactly on each line at every other file. The results stay between
 # the lines until the very last file, which lands exactly on one.
 { yes .x | head -n 499999; echo ..xxx; } > log
