@@ -30,6 +30,7 @@ None.
 14. A properly quoted sheet is never refused for what its other columns say, unless a cell looks like
     a pair of ditto marks, by the rule in README.md.
 15. A sheet that's read has one cell under each heading in every row, blank lines aside.
+16. No results file is counted twice.
 
 ## Other rules that a user would notice
 
@@ -42,6 +43,7 @@ None.
 - Capitals in results don't matter. 0 and 1 are refused, since either could mean a pass. Each
   `--results` option is a line of its own.
 - If a rate, a risk, `--max-sample`, `--column` or `--svg` is given twice, the last one is used.
+- A results file that's given twice is refused before any results are read.
 - A line of results, and any comment on it, ends at any of Unicode's line ends: LF, CR LF, CR alone,
   VT, FF, NEL, U+2028 or U+2029. A sheet's row ends only at LF or CR LF.
 - A sheet's blank line may hold spaces and tabs, and has a row number. A line of just `""` or `,`

@@ -56,6 +56,9 @@ Commas divide a line into cells. A blank cell is refused as a missing result if 
 on the same line, as in `ok,,x` or `,ok`. **A gap that's shown only by a blank line, by tabs or by a
 line's last commas can't be noticed,** and the next result takes its place.
 
+A results file that's given twice is refused, whether by any name, by a link, or as `-` with `< FILE`.
+So is `-` given twice. A copy of a file, even one that comes through a pipe, counts as another file.
+
 It exits with 0 whatever the verdict is, 2 for bad input, and 1 if it can't write.
 
 An unfinished review says how many clean files would accept the batch, or else that it can't be
@@ -206,6 +209,8 @@ Only tested:
 - That a slip in a typed sheet loses no result. The tests try ditto marks down a column, and one
   comma or quote too many or too few at each place in a row. **Two slips can still hide a result,**
   such as stray quotes that join rows, or a comma too many and one too few in the same row.
+- That no results file is counted twice. The tests try several names for one file, hard and symbolic
+  links, and standard input.
 - The borderline rate and the warnings.
 
 Checked on every run: that the rates, the risks and the maximum are in range, that the acceptable

@@ -138,6 +138,49 @@ fn text_of(source: cli.FileOrDash) -> Text {
   io.reader_or_stdin(source.path()).read_all().utf8_lossy()
 }
 
+type GivenTwice { first: cli.FileOrDash, second: cli.FileOrDash }
+
+GivenTwice is Shown {
+  fn text(self) -> LogLine {
+    problem: LogLine = "--results-file: {name_of(@first)} is given twice"
+    if @first.text() == @second.text() { return problem }
+    "{problem}, the second time as {name_of(@second)}"
+  }
+}
+
+fn name_of(source: cli.FileOrDash) -> LogLine {
+  if source.file() is some(file) { "{file.text()}" } else { "standard input" }
+}
+
+fn Options.repeated_source(self) -> GivenTwice? {
+  var seen = Map<Identity, cli.FileOrDash>()
+  for source in @results_files {
+    identity = identity_of(source.path()) else continue  // Reading it will say that it's missing.
+    if seen.get(identity) is some(first) { return GivenTwice { first, second: source } }
+    seen[identity] = source
+  }
+
+  none
+}
+
+// What a source is, whichever name or link leads to it.
+type Identity = file(device: Int, inode: Int) | standard_input
+
+fn identity_of(source: Path?) -> Identity? {
+  found = if source is some(named) {
+    try io.stat(named)
+  } else {
+    stat_of_standard_input() else return :standard_input
+  }
+
+  :file(found.device, found.inode)
+}
+
+// stat_file leaves out a pipe, and a file that's been partly read or is open for writing too.
+fn stat_of_standard_input() -> io.Stat? {
+  if Stdin.stat_file() is :ok(redirected) { redirected } else { io.stat("/dev/stdin") }
+}
+
 fn Options.would_overwrite_results(self) -> Bool {
   output = @svg?.file() else return false
   @results_files.any(source => is_read_from(source.path(), output.path()))
@@ -165,6 +208,9 @@ fn main() -> u8 {
   if is_unsafe {
     return cli.report(cli.invalid("when-to-stop", "--svg would overwrite the results"))
   }
+
+  repeated = options.repeated_source() catch e { return io.report(2, "when-to-stop: {e}") }
+  if repeated is some(problem) { return cli.report(cli.invalid("when-to-stop", "{problem}")) }
 
   results = options.findings() catch e { return io.report(2, "when-to-stop: {e}") }
   plan = options.plan() catch e { return cli.report(cli.invalid("when-to-stop", "{e}")) }

@@ -1003,6 +1003,10 @@ test "a file that's named twice doesn't count twice" with scenarios {
       `--results-file: "monday.txt" is given twice, the second time as "./monday.txt"`,
     )
     expect read_file("chart.svg") is none
+    expect_refusal(
+      "--results-file - --results-file -",
+      "--results-file: standard input is given twice",
+    )
   })
 }
 
