@@ -70,3 +70,10 @@ test "the chart carries the report's warnings" {
   expect chart(Assessment(Plan(terms_of("2% 8% 5% 10%"), 100), []))
     .contains(">Warning: Many reviews")
 }
+
+test "one note doesn't cover the other where the curve is nearly level" {
+  svg = chart(Assessment(Plan(terms_of("95% 99.9% 0.000001% 0.000001%"), 50), []))
+  [first, second] = Panel(svg, "acceptance").notes() else panic("expected two notes")
+  expect (first.0, second.0) == ("4.0284864% at 95%", "0.0000000% at 99.9%")
+  expect first.1.gap_to(second.1) > 0.0
+}

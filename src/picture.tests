@@ -110,3 +110,30 @@ pub fn Panel.last_count(self) -> Int {
   grid = @shapes("grid")
   whole_number(@across, grid[grid.size - 1][1].0)
 }
+
+// The pixels that something takes up, from the picture's top left corner.
+pub data Extent { left: F64, top: F64, right: F64, bottom: F64 }
+
+// It's negative if they overlap.
+pub fn Extent.gap_to(self, other: Extent) -> F64 {
+  across = max(other.left - @right, @left - other.right)
+  max(across, max(other.top - @bottom, @top - other.bottom))
+}
+
+// These are the widths in Helvetica Bold and Arial Bold, in thousandths of the font's size.
+table bold_width(letter: u8) -> Int {
+  ' ' or ',' or '.' => 278
+  't'               => 333
+  '%'               => 889
+  else              => 556
+}
+
+// Returns each note's text, and the space that its letters fill at 12 pixels.
+pub fn Panel.notes(self) -> List<(Text, Extent)> {
+  @source.lines().filter(element => element.contains("class=\"note ")).map(element => {
+    text = between(element, ">", "<")
+    (x, y) = (number(between(element, " x=\"", "\"")), number(between(element, " y=\"", "\"")))
+    width = 0.012 * F64(text.bytes.sum(letter => bold_width(letter)))
+    (text, Extent { left: x, top: y - 9.0, right: x + width, bottom: y + 3.0 })
+  })
+}
