@@ -1,5 +1,5 @@
 import ./chart { chart }
-import ./helpers { lengthy_terms, terms_of, varied_terms }
+import ./helpers { closed_plan, lengthy_terms, likely_terms, terms_of, varied_terms }
 import ./picture { Panel }
 import ./plan { Plan }
 
@@ -76,4 +76,39 @@ test "one note doesn't cover the other where the curve is nearly level" {
   [first, second] = Panel(svg, "acceptance").notes() else panic("expected two notes")
   expect (first.0, second.0) == ("4.0284864% at 95%", "0.0000000% at 99.9%")
   expect first.1.gap_to(second.1) > 0.0
+}
+
+fn expect_legible_notes(plan: Plan) {
+  svg = chart(Assessment(plan, []))
+  for (id, class) in [("acceptance", "mark accept"), ("workload", "mark work")] {
+    panel = Panel(svg, id)
+    (notes, dots) = (panel.notes(), panel.dots(class))
+    expect notes.size == 2 and dots.size == 2
+    expect notes[0].1.gap_to(notes[1].1) >= 2.0  // Each has a white edge that's 2 pixels wide.
+    for at, rate in [plan.terms.acceptable, plan.terms.unacceptable] {
+      (text, extent) = notes[at]
+      expect text.ends_with(" at {rate}") and panel.holds(extent)
+      expect 0.0 < extent.gap_to(dots[at]) <= 21.0
+    }
+  }
+}
+
+test "each panel's notes are clear of each other, inside it and near their dots" (
+  terms: Terms,
+  size: u8,
+  closing: u8?,
+) {
+  wald = Plan(terms, 1 + Int(size))
+  expect_legible_notes(if closing is some(choice) { closed_plan(wald, choice) } else { wald })
+}
+
+test "they are for likely terms" (seed: u64, size: u8) {
+  expect_legible_notes(Plan(likely_terms(seed), 1 + Int(size)))
+}
+
+// These put the dots level or nearly so, at the top of a panel, at its foot and in between.
+test "they are for long notes" {
+  rates = each("95% 99.9%", "0.000001% 0.000002%", "1.234567% 2.345678%", "91.234567% 99.999999%")
+  risks = each("0.000001% 0.000001%", "5% 10%", "0.000001% 99%", "99% 0.000001%")
+  expect_legible_notes(Plan(terms_of("{rates} {risks}"), each(1, 8, 50, 150)))
 }

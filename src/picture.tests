@@ -64,9 +64,11 @@ fn value_at(ticks: [Tick], pixel: F64) -> F64 {
 
 // Returns the points of each line or dot that has this class.
 pub fn Panel.shapes(self, class: Str) -> List<List<(F64, F64)>> {
-  @source.lines().filter(element => element.contains("class=\"{class}\"")).map(element => {
-    pixels_of(element).map(((x, y)) => (value_at(@across, x), value_at(@up, y)))
-  })
+  @pixels(class).map(points => points.map(((x, y)) => (value_at(@across, x), value_at(@up, y))))
+}
+
+fn Panel.pixels(self, class: Str) -> List<List<(F64, F64)>> {
+  @source.lines().filter(element => element.contains("class=\"{class}\"")).map(pixels_of)
 }
 
 // The same, for shapes whose points have to be at whole numbers.
@@ -136,4 +138,18 @@ pub fn Panel.notes(self) -> List<(Text, Extent)> {
     width = 0.012 * F64(text.bytes.sum(letter => bold_width(letter)))
     (text, Extent { left: x, top: y - 9.0, right: x + width, bottom: y + 3.0 })
   })
+}
+
+// Returns the middle of each dot that has this class.
+pub fn Panel.dots(self, class: Str) -> List<Extent> {
+  @pixels(class).map(points => {
+    (x, y) = points[0]
+    Extent { left: x, top: y, right: x, bottom: y }
+  })
+}
+
+pub fn Panel.holds(self, extent: Extent) -> Bool {
+  [[(_, bottom), (_, top)], .., [(left, _), (right, _)]] = @pixels("grid")
+    else panic("there's no grid")
+  left <= extent.left and extent.right <= right and top <= extent.top and extent.bottom <= bottom
 }
