@@ -31,6 +31,7 @@ None.
     a pair of ditto marks, by the rule in README.md.
 15. A sheet that's read has one cell under each heading in every row, blank lines aside.
 16. No results file is counted twice.
+17. In each lower panel, the two notes are clear of each other, inside the panel and near their dots.
 
 ## Other rules that a user would notice
 
@@ -71,6 +72,8 @@ None.
 - The main panel stops short of a maximum that's far beyond the review, and its caption says so. The
   printed limits always run to the maximum. A closing rule's bends may then be off the chart.
 - The closing rule's parts of the boundaries are dashed, and the key names each only if it's drawn.
+- Where a lower panel's notes would crowd each other, the higher dot's goes above it and the lower
+  dot's below it. At the foot of the panel, both stay above, one over the other.
 - A line that no results can reach within the maximum sample may be off the chart.
 - The staircase's risers lean across one file, so that it never touches a line without a verdict.
   That's true of the middle of its stroke. In a near miss, the strokes themselves may overlap, and

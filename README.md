@@ -211,6 +211,8 @@ Only tested:
   such as stray quotes that join rows, or a comma too many and one too few in the same row.
 - That no results file is counted twice. The tests try several names for one file, hard and symbolic
   links, and standard input.
+- That the two notes in each lower panel are clear of each other, inside it and near their dots. The
+  tests measure them as Helvetica or Arial, for generated plans of up to 256 files.
 - The borderline rate and the warnings.
 
 Checked on every run: that the rates, the risks and the maximum are in range, that the acceptable

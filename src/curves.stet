@@ -1,8 +1,9 @@
 // The companion panels: the chance of acceptance and the workload, against the true error rate.
+import arrays
 import cores
 import markup
 import ./assessment { Assessment }
-import ./drawing { Area, Axis, Plot, Point, dot, label, line, region, round_step }
+import ./drawing { Area, Axis, Mark, Plot, Point, line, region, round_step }
 import ./forecast { Forecast, forecast }
 import ./outlook { chance_text }
 import ./wald { Terms }
@@ -60,13 +61,12 @@ pub fn Curves.acceptance_panel(self, assessment: Assessment, area: Area) -> Html
     line("curve accept", accepted),
   ]
 
-  for (rate, given) in assessment.given_rates() {
-    at = plot.point(given.rate * 100.0, given.accepted * 100.0)
-    text = "{chance_text(assessment.plan.terms, given.accepted)} at {rate}"
-    layers.push(dot("mark accept", at, 5))
-    layers.push(plot.note("accept", at.moved(7.0, -7.0), text))
-  }
+  marks = arrays.map(assessment.given_rates(), ((rate, given)) => Mark {
+    at: plot.point(given.rate * 100.0, given.accepted * 100.0),
+    note: "{chance_text(assessment.plan.terms, given.accepted)} at {rate}",
+  })
 
+  layers.push(plot.marks("accept", marks))
   "<g id=\"acceptance\">\n{layers}</g>\n"
 }
 
@@ -90,16 +90,14 @@ pub fn Curves.workload_panel(self, assessment: Assessment, area: Area) -> Html {
   layers.push(plot.legend(key))
   layers.push(line("aside work", @points(plot, sample => F64(sample.usual_files))))
   layers.push(line("curve work", mean))
-  for (rate, given) in assessment.given_rates() {
-    at = plot.point(given.rate * 100.0, given.mean_files)
-    text = "{given.mean_files.to_fixed(1).with_commas()} at {rate}"
-
+  marks = arrays.map(assessment.given_rates(), ((rate, given)) => Mark {
+    at: plot.point(given.rate * 100.0, given.mean_files),
+    note: "{given.mean_files.to_fixed(1).with_commas()} at {rate}",
     // The curve usually rises through the first mark and falls through the second.
-    is_below = rate == assessment.plan.terms.acceptable and at.y + 24.0 < area.bottom()
-    layers.push(dot("mark work", at, 5))
-    layers.push(plot.note("work", at.moved(7.0, if is_below { 17.0 } else { -7.0 }), text))
-  }
+    prefers_below: rate == assessment.plan.terms.acceptable,
+  })
 
+  layers.push(plot.marks("work", marks))
   "<g id=\"workload\">\n{layers}</g>\n"
 }
 

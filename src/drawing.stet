@@ -104,10 +104,45 @@ fn key_row(start: Point, entries: [(Str, Str)]) -> Html {
   "{shapes}"
 }
 
-// Writes a note that starts at `at`, or as near to that as fits inside the plot.
-pub fn Plot.note(self, class: Str, at: Point, text: Str) -> Html {
-  x = min(at.x, @area.right() - text_width(text) - 6.0)
-  label("note {class}", Point { x, y: at.y }, text)
+// A dot with a note beside it.
+pub data Mark { at: Point, note: Text, prefers_below: Bool = false }
+
+const note_height = 16.0
+
+// Draws two marks. If their notes would crowd each other, the higher dot's goes above it, and the
+// lower dot's below it. At the foot of the plot there's no room for that, so they're stacked.
+pub fn Plot.marks(self, class: Str, marks: [Mark; 2]) -> Html {
+  var starts = marks.map(mark => @note_start(mark, mark.prefers_below))
+  if are_crowded(starts[0], marks[0].note, starts[1], marks[1].note) {
+    (higher, lower) = if marks[0].at.y <= marks[1].at.y { (0, 1) } else { (1, 0) }
+    starts[lower] = @note_start(marks[lower], prefers_below: true)
+    starts[higher] = @note_start(marks[higher], prefers_below: false)
+    starts[higher].y = min(starts[higher].y, starts[lower].y - note_height)
+  }
+
+  var shapes = List<Html>()
+  for index, mark in marks {
+    shapes.push(dot("mark {class}", mark.at, 5))
+    shapes.push(label("note {class}", starts[index], mark.note))
+  }
+
+  "{shapes}"
+}
+
+// A note starts just right of its dot, or as near to that as fits inside the plot.
+fn Plot.note_start(self, mark: Mark, prefers_below: Bool) -> Point {
+  is_below = prefers_below and mark.at.y + 24.0 < @area.bottom()
+  Point {
+    x: min(mark.at.x + 7.0, @area.right() - text_width(mark.note) - 6.0),
+    y: mark.at.y + if is_below { 17.0 } else { -7.0 },
+  }
+}
+
+// Notes are bold, and the viewer's font may be wide, so they get more room than the estimate.
+fn are_crowded(first: Point, first_text: Str, second: Point, second_text: Str) -> Bool {
+  (first.y - second.y).abs() < note_height
+    and second.x < first.x + 1.25 * text_width(first_text)
+    and first.x < second.x + 1.25 * text_width(second_text)
 }
 
 // Estimates the width of small text. The real width depends on the viewer's fonts.

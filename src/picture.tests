@@ -149,7 +149,7 @@ pub fn Panel.dots(self, class: Str) -> List<Extent> {
 }
 
 pub fn Panel.holds(self, extent: Extent) -> Bool {
-  [[(_, bottom), (_, top)], .., [(left, _), (right, _)]] = @pixels("grid")
-    else panic("there's no grid")
+  [[(_, bottom), (_, top)], .., [(left, _), (right, _)]] =
+    @pixels("grid") else panic("there's no grid")
   left <= extent.left and extent.right <= right and top <= extent.top and extent.bottom <= bottom
 }
