@@ -1035,3 +1035,25 @@ test "each file counts once however it's named, or the run is refused" with scen
     }
   })
 }
+
+test "two sheets with the same text both count, and so do their harmless quotes" with scenarios {
+  with_tool(() => {
+    rows = [
+      "File,Result,Note",
+      "L-1,ok,\"Two\nlines, both ok\"",
+      `L-2,ok,""""`,
+      "",
+      `L-3,x,5" binder`,
+      `L-4,ok,"Unsigned" it says`,
+      "L-5,ok,\", see above\" \n",
+    ]
+    write_file("monday.csv", rows.join("\n"))
+    write_file("tuesday.csv", rows.join("\n"))
+    printed = report_of("--column Result --results-file monday.csv --results-file tuesday.csv")
+    expect printed.starts_with("""
+      No verdict yet: 2 errors in 10 files
+        72 more clean files would accept the batch, at file 82.
+      """)
+    expect printed == report_of("--results ..x.. --results ..x..")
+  })
+}
