@@ -21,7 +21,8 @@ pub fn findings(marks: Str) -> List<Finding> {
 // The one kind of note that a properly quoted sheet is refused for: it has several lines, and the
 // first is blank up to its end or its first comma.
 pub fn is_like_ditto_marks(note: Str) -> Bool {
-  note.has('\n') and note.lines()[0].cut(',').0.bytes.all(mark => mark is ' ' | '\t')
+  (first_line, some(_)) = note.cut('\n') else return false
+  first_line.trim_suffix("\r").cut(',').0.bytes.all(mark => mark is ' ' | '\t')
 }
 
 pub const varied_terms: List<Text> = [

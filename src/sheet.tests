@@ -105,6 +105,8 @@ fn expect_note_is_ignored(note: Str, room: Int) {
 
 test "no short note changes the results" { expect_note_is_ignored("", 5) }
 
+test "a byte order mark in a note isn't a space" { expect_note_is_ignored("\u{feff}\n", 1) }
+
 // A sheet that's typed by hand has one line for each file, whatever its quotes make of it.
 fn expect_read_or_refused(sheet: Str, meant: [Finding]) {
   found = results_of(sheet) catch _ { return }
