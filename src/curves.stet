@@ -1,5 +1,4 @@
 // The companion panels: the chance of acceptance and the workload, against the true error rate.
-import arrays
 import cores
 import markup
 import ./assessment { Assessment }
@@ -61,7 +60,7 @@ pub fn Curves.acceptance_panel(self, assessment: Assessment, area: Area) -> Html
     line("curve accept", accepted),
   ]
 
-  marks = arrays.map(assessment.given_rates(), ((rate, given)) => Mark {
+  marks = assessment.given_rates().map(((rate, given)) => Mark {
     at: plot.point(given.rate * 100.0, given.accepted * 100.0),
     note: "{chance_text(assessment.plan.terms, given.accepted)} at {rate}",
   })
@@ -90,7 +89,7 @@ pub fn Curves.workload_panel(self, assessment: Assessment, area: Area) -> Html {
   layers.push(plot.legend(key))
   layers.push(line("aside work", @points(plot, sample => F64(sample.usual_files))))
   layers.push(line("curve work", mean))
-  marks = arrays.map(assessment.given_rates(), ((rate, given)) => Mark {
+  marks = assessment.given_rates().map(((rate, given)) => Mark {
     at: plot.point(given.rate * 100.0, given.mean_files),
     note: "{given.mean_files.to_fixed(1).with_commas()} at {rate}",
     // The curve usually rises through the first mark and falls through the second.
