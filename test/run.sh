@@ -45,6 +45,24 @@ for input in log hard soft - /dev/stdin; do
   done
 done
 
+# The chart isn't saved over results on standard input whose title has been skipped.
+review_monday() {
+  { read -r title; "$PROGRAM" --acceptable 2% --unacceptable 8% --reject-risk 5% \
+    --accept-risk 10% --max-sample 150 --results-file - --svg "$1"; } < monday.txt
+}
+
+printf 'Monday\nok\nok\nx\n' | tee monday.txt > monday.kept
+code=0
+review_monday monday.txt > report 2> message || code=$?
+cmp monday.txt monday.kept
+[ "$code" = 2 ]
+[ ! -s report ]
+expect_text message '--svg would overwrite the results'
+
+review_monday chart.svg > report
+expect_text report 'No verdict yet: 1 error in 3 files'
+expect_text chart.svg '>No verdict yet: 1 error in 3 files</text>'
+
 # No results file is counted twice, by whatever names or links it's given.
 expect_twice() {
   code=0
