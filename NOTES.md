@@ -2,7 +2,9 @@
 
 ## Open questions about the spec
 
-None.
+- Should `--svg -` be refused when the shell sends standard output to a results file, as with
+  `>> monday.txt` or `1<> monday.txt`? It isn't. Rule 18 is taken to be about saving the chart, and
+  `-` only prints it, as the report is printed.
 
 ## Rules that must always hold
 
@@ -32,6 +34,8 @@ None.
 15. A sheet that's read has one cell under each heading in every row, blank lines aside.
 16. No results file is counted twice.
 17. In each lower panel, the two notes are clear of each other, inside the panel and near their dots.
+18. The chart is never saved over a file that my results are read from, unless they come through a
+    pipe. Checking for this uses up none of my results.
 
 ## Other rules that a user would notice
 
@@ -78,5 +82,6 @@ None.
 - The staircase's risers lean across one file, so that it never touches a line without a verdict.
   That's true of the middle of its stroke. In a near miss, the strokes themselves may overlap, and
   the chart doesn't call that out.
-- `--svg` replaces an existing file, but refuses to replace one that the results are read from, by
-  name or by `< FILE`. It can't tell where a pipe's results came from.
+- `--svg` onto the results is refused ahead of a results file that's given twice. A file on standard
+  input may be replaced if no `--results-file` reads it.
+- With `--results-file -`, results may be typed at the terminal that `--svg /dev/stdout` prints on.

@@ -59,6 +59,12 @@ line's last commas can't be noticed,** and the next result takes its place.
 A results file that's given twice is refused, whether by any name, by a link, or as `-` with `< FILE`.
 So is `-` given twice. A copy of a file, even one that comes through a pipe, counts as another file.
 
+`--svg` replaces an existing file, but is refused if results are read from that file, whether by any
+name, by a link, or as standard input, however that was opened and however much of it was read
+before. **A pipe's results can't be traced to a file,** so
+`cat monday.txt | when-to-stop … --results-file - --svg monday.txt` does replace monday.txt. Nor is
+it checked where the shell sends what's printed, as in `--svg - > monday.txt`.
+
 It exits with 0 whatever the verdict is, 2 for bad input, and 1 if it can't write.
 
 An unfinished review says how many clean files would accept the batch, or else that it can't be
@@ -211,6 +217,9 @@ Only tested:
   such as stray quotes that join rows, or a comma too many and one too few in the same row.
 - That no results file is counted twice. The tests try several names for one file, hard and symbolic
   links, and standard input.
+- That the chart isn't saved over a file that results are read from, and that checking for this uses
+  up none of them. The tests try several names and links, and standard input that's opened by `<` or
+  `<>`, with none, some or all of it read before.
 - That the two notes in each lower panel are clear of each other, inside it and near their dots. The
   tests measure them as Helvetica or Arial, for generated plans of up to 256 files.
 - The borderline rate and the warnings.

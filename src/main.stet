@@ -186,11 +186,12 @@ fn Options.would_overwrite_results(self) -> Bool {
   @results_files.any(source => is_read_from(source.path(), output.path()))
 }
 
-// A source with no path is standard input, which may have been redirected from the file.
+// A source with no path is standard input, which may have been redirected from the file. Only an
+// ordinary file counts there, since a terminal can both give the results and show the chart.
 fn is_read_from(source: Path?, file: Path) -> Bool {
   if source is some(named) { return io.is_same_file(named, file) }
-  :ok(redirected) = Stdin.stat_file() else return false
-  io.stat(file) is some(found) and found.is_same_file(redirected)
+  input = stat_of_standard_input() else return false
+  input.kind == :file and io.stat(file) is some(found) and found.is_same_file(input)
 }
 
 fn write_output(assessment: Assessment, svg: cli.FileOrDash?) {
