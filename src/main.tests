@@ -335,6 +335,43 @@ test "the chart is never saved over the results" with scenarios {
   })
 }
 
+test "the chart is refused for any of several files, even one that's given twice" with scenarios {
+  with_tool(() => {
+    files = [
+      ("monday.txt", "ok\nok\nx\n"),
+      ("monday.csv", "File,Result\nL-1,ok\n"),
+      ("tuesday.csv", "File,Result\nL-2,x\n"),
+    ]
+    for (name, text) in files { write_file(name, text) }
+    options = each(
+      "--results-file monday.txt --svg ./monday.txt",
+      "--results-file monday.txt --results-file monday.txt --svg monday.txt",
+      "--column Result --results-file monday.csv --results-file tuesday.csv --svg tuesday.csv",
+    )
+    expect_refusal(options, "--svg would overwrite the results")
+    for (name, text) in files { expect read_file(name) == text }
+  })
+}
+
+test "the chart replaces a file that only has the same text as the results" with scenarios {
+  with_tool(() => {
+    write_file("monday.txt", "ok\nok\nx\n")
+    write_file("chart.svg", "x\nok\n")
+    expect report_of("--results-file monday.txt").starts_with("""
+      No verdict yet: 1 error in 3 files
+        56 more clean files would accept the batch, at file 59.
+      """)
+
+    printed = report_of("--results-file monday.txt --results-file - --svg chart.svg", "x\nok\n")
+    expect printed.starts_with("""
+      No verdict yet: 2 errors in 5 files
+        77 more clean files would accept the batch, at file 82.
+      """)
+    expect printed == report_of("--results ..xx.")
+    expect read_file("chart.svg") == report_of("--results ..xx. --svg -")
+  })
+}
+
 const example_results: [u8] = embed "../example/results.txt"
 const example_chart: [u8] = embed "../example/chart.svg"
 
