@@ -6,11 +6,41 @@ import ./review { Finding }
 const usual_plan =
   "--acceptable 2% --unacceptable 8% --reject-risk 5% --accept-risk 10%" + " --max-sample 150"
 
+// These options go after the usual plan's, and replace them.
+const short_plan = "--acceptable 10% --unacceptable 40% --reject-risk 10% --max-sample 20"
+
 fn with_tool(scene: fn()) { scenarios.run(main, autostart: false, scene) }
+
+fn run_with(options: Str, input: Str = "") -> CommandResult {
+  run_command("{usual_plan} {options}", input: input)
+}
+
+// Returns what's printed by a run that has to succeed.
+fn output_of(options: Str, input: Str = "") -> Text {
+  run = run_with(options, input)
+  expect run.exit_code == 0 and run.stderr == ""
+  run.stdout
+}
+
+// Returns the report's first section.
+fn verdict_of(options: Str, input: Str = "") -> Text {
+  output_of(options, input).cut_text("\n\n").0
+}
+
+// A refused run prints only its message, and neither makes chart.svg nor changes it.
+fn expect_refusal(options: Str, message: Str, input: Str = "") {
+  earlier_chart = read_file("chart.svg")
+  expect run_with(options, input)
+    == CommandResult { exit_code: 2, stderr: "when-to-stop: {message}\n" }
+  expect read_file("chart.svg") == earlier_chart
+}
+
+// The message for a mistake on the command line, as opposed to one in the results.
+fn with_help(problem: Str) -> Text { "{problem} (see --help)" }
 
 test "the limits are printed a row for each change" with scenarios {
   with_tool(() => {
-    expect run_command("{usual_plan} --max-sample 47").stdout.ends_with("""
+    expect output_of("--max-sample 47").ends_with("""
       Limits on the errors found (- means not yet possible)
         Files checked  Accept at or below  Reject at or above
         1 to 2                          -                   -
@@ -23,27 +53,24 @@ test "the limits are printed a row for each change" with scenarios {
   })
 }
 
-fn expect_refusal(options: Str, message: Str) {
-  expect run_command("{usual_plan} {options}")
-    == CommandResult { exit_code: 2, stderr: "when-to-stop: {message} (see --help)\n" }
-}
-
 test "terms that make no plan are refused" with scenarios {
   with_tool(() => {
-    expect_refusal("--max-sample 0", "--max-sample: must be at least 1")
-    expect_refusal("--max-sample -{"9".repeat(30)}", "--max-sample: must be at least 1")
+    expect_refusal("--max-sample 0", with_help("--max-sample: must be at least 1"))
+    expect_refusal("--max-sample -{"9".repeat(30)}", with_help("--max-sample: must be at least 1"))
     expect_refusal("--max-sample {Int.max_value()}", too_many_files)
-    expect_refusal("--max-sample many", "--max-sample has to be an integer")
-    expect_refusal("--acceptable 8%", "--acceptable must be below --unacceptable")
-    expect_refusal("--reject-risk 90%", "the two risks must add up to under 100%")
+    expect_refusal("--max-sample many", with_help("--max-sample has to be an integer"))
+    expect_refusal("--acceptable 8%", with_help("--acceptable must be below --unacceptable"))
+    expect_refusal("--reject-risk 90%", with_help("the two risks must add up to under 100%"))
     expect_refusal(
       "--acceptable 0.5",
-      "--acceptable must be above 0% and below 100%, with a % sign and at most 6 decimals",
+      with_help(
+        "--acceptable must be above 0% and below 100%, with a % sign and at most 6 decimals"
+      ),
     )
   })
 }
 
-const too_many_files = "--max-sample: must be at most 1,000,000"
+const too_many_files = with_help("--max-sample: must be at most 1,000,000")
 
 test "a huge maximum is refused, and doesn't crash" with scenarios {
   with_tool(() => expect_refusal("--max-sample {each(99_999_999_999, 1_000_001)}", too_many_files))
@@ -56,13 +83,6 @@ test "any maximum above a million is refused, however long" (excess: u32, more_d
     expect_refusal("--max-sample {1_000_001 + Int(excess)}{digits}", too_many_files)
     expect_refusal("--max-sample {Int.max_value()}{digits}", too_many_files)
   })
-}
-
-// Returns the report's first section.
-fn verdict_of(options: Str, input: Str = "") -> Text {
-  run = run_command("{usual_plan} {options}", input: input)
-  expect run.exit_code == 0 and run.stderr == ""
-  run.stdout.cut_text("\n\n").0
 }
 
 test "each outcome is put in words" with scenarios {
@@ -111,8 +131,8 @@ test "a review that can reach neither boundary says so, and goes on to the maxim
 
 test "the forecasts still run to the maximum once no verdict can come" with scenarios {
   with_tool(() => {
-    run = run_command("{usual_plan} --max-sample 20 --results {".".repeat(each(17, 18))}")
-    expect run.stdout.contains("""
+    printed = output_of("--max-sample 20 --results {".".repeat(each(17, 18))}")
+    expect printed.contains("""
         acceptable, 2%       0.0%    0.7%       99.3%           20.0              20
         borderline, 4.36%    0.0%    5.4%       94.6%           19.7              20
         unacceptable, 8%     0.0%   21.2%       78.8%           18.8              20
@@ -128,7 +148,10 @@ test "results come from options, a file or standard input" with scenarios {
     expect verdict_of("--results 'x.xx# Monday' --results ..") == verdict_of("--results x.xx..")
     expect verdict_of("--results-file log") == expected
     expect verdict_of("--results-file -", input: ".. x.") == expected
-    expect_refusal("--results . --results-file log", "give --results or --results-file, not both")
+    expect_refusal(
+      "--results . --results-file log",
+      with_help("give --results or --results-file, not both"),
+    )
   })
 }
 
@@ -180,13 +203,12 @@ test "every result counts, in order, however they're divided" (days: List<Day>, 
 
 test "results that can't be read give no verdict" with scenarios {
   with_tool(() => {
-    expect run_command("{usual_plan} --results-file log")
-      == CommandResult { exit_code: 2, stderr: "when-to-stop: \"log\": no such file or folder\n" }
-    expect run_command("{usual_plan} --results-file -", input: "ok\nmaybe\n") == CommandResult {
-      exit_code: 2,
-      stderr: "when-to-stop: line 2: maybe isn't a result. "
-        + "Write ok or . for a clean file, and error or x for an error\n",
-    }
+    expect_refusal("--results-file log", "\"log\": no such file or folder")
+    expect_refusal(
+      "--results-file -",
+      "line 2: maybe isn't a result. {how_to_write}",
+      input: "ok\nmaybe\n",
+    )
   })
 }
 
@@ -194,30 +216,25 @@ test "a mistake in one of several files says which" with scenarios {
   with_tool(() => {
     write_file("monday", "xxx\n")
     write_file("tuesday", "ok\nmaybe\n")
-    expect run_command("{usual_plan} --results-file monday --results-file tuesday")
-      == CommandResult {
-        exit_code: 2,
-        stderr: "when-to-stop: \"tuesday\": line 2: maybe isn't a result. "
-          + "Write ok or . for a clean file, and error or x for an error\n",
-      }
+    expect_refusal(
+      "--results-file monday --results-file tuesday",
+      "\"tuesday\": line 2: maybe isn't a result. {how_to_write}",
+    )
   })
 }
 
-const how_to_comment = "Write ok or . for a clean file, and error or x for an error. "
-  + "A comment needs a space after its #"
+const how_to_write = "Write ok or . for a clean file, and error or x for an error"
+const how_to_comment = how_to_write + ". A comment needs a space after its #"
 
 test "a spreadsheet's #N/A doesn't hide the errors after it" with scenarios {
   with_tool(() => {
     write_file("log.csv", "ok,#N/A,x,x,x\n{".".repeat(35)}\n")
-    expect run_command("{usual_plan} --results-file log.csv") == CommandResult {
-      exit_code: 2,
-      stderr: "when-to-stop: \"log.csv\": line 1: \"#N/A\" isn't a result. {how_to_comment}\n",
-    }
+    expect_refusal(
+      "--results-file log.csv",
+      "\"log.csv\": line 1: \"#N/A\" isn't a result. {how_to_comment}",
+    )
 
-    expect run_command("{usual_plan} --results 'x#1 x#2 x#3'") == CommandResult {
-      exit_code: 2,
-      stderr: "when-to-stop: line 1: \"x#1\" isn't a result. {how_to_comment}\n",
-    }
+    expect_refusal("--results 'x#1 x#2 x#3'", "line 1: \"x#1\" isn't a result. {how_to_comment}")
   })
 }
 
@@ -225,10 +242,8 @@ const missing_result = "a result is missing before a comma"
 
 test "a file with no result doesn't give its place to the next" with scenarios {
   with_tool(() => {
-    expect run_command("{usual_plan} --results {each("ok,,x", ",ok")}")
-      == CommandResult { exit_code: 2, stderr: "when-to-stop: line 1: {missing_result}\n" }
-    expect run_command("{usual_plan} --results-file -", input: "x,x,x\nok, ,x\n")
-      == CommandResult { exit_code: 2, stderr: "when-to-stop: line 2: {missing_result}\n" }
+    expect_refusal("--results {each("ok,,x", ",ok")}", "line 1: {missing_result}")
+    expect_refusal("--results-file -", "line 2: {missing_result}", input: "x,x,x\nok, ,x\n")
   })
 }
 
@@ -251,10 +266,7 @@ test "a sheet is refused at its first gap, and otherwise read in full" (rows: Li
   with_tool(() => {
     write_file("sheet", rows.map(row => row.saved()).join("\r\n"))
     if rows.find_where(row => row.has_gap()) is some(at) {
-      expect run_command("{usual_plan} --results-file sheet") == CommandResult {
-        exit_code: 2,
-        stderr: "when-to-stop: \"sheet\": line {at + 1}: {missing_result}\n",
-      }
+      expect_refusal("--results-file sheet", "\"sheet\": line {at + 1}: {missing_result}")
     } else {
       names = rows.flat_map(row => row.cells.filter_map(cell => cell?.name))
       expect verdict_of("--results-file sheet") == verdict_of("--results='{names.join(" ")}'")
@@ -274,16 +286,18 @@ test "refused results give no report or chart, from any source, even after the v
     )
     write_file("monday", "xxx")
     write_file("tuesday", line)
-    expect run_command("{usual_plan} {source} --svg {each("chart.svg", "-")}", input: "xxx\n{line}")
-      == CommandResult { exit_code: 2, stderr: "when-to-stop: {place}: {problem}\n" }
-    expect read_file("chart.svg") is none
+    expect_refusal(
+      "{source} --svg {each("chart.svg", "-")}",
+      "{place}: {problem}",
+      input: "xxx\n{line}",
+    )
   })
 }
 
 // The first and last rows were also worked out in exact fractions, by a separate program.
 test "the report says what to expect, and warns of a short sample" with scenarios {
   with_tool(() => {
-    expect run_command(usual_plan).stdout.contains("""
+    expect output_of("").contains("""
       The plan
         Acceptable error rate:    2% (risk of rejecting: 5%)
         Unacceptable error rate:  8% (risk of accepting: 10%)
@@ -297,15 +311,15 @@ test "the report says what to expect, and warns of a short sample" with scenario
 
       Limits
       """)
-    expect run_command("{usual_plan} --max-sample 100").stdout.contains("\n  Warning: Many reviews")
+    expect output_of("--max-sample 100").contains("\n  Warning: Many reviews")
   })
 }
 
 // A separate program worked out all three rows in exact fractions.
 test "the report is right for a plan that takes thousands of files" with scenarios {
   with_tool(() => {
-    run = run_command("{usual_plan} --acceptable 0.5% --unacceptable 1% --max-sample 3000")
-    expect run.stdout.contains("""
+    printed = output_of("--acceptable 0.5% --unacceptable 1% --max-sample 3000")
+    expect printed.contains("""
       What to expect of a whole review
         True error rate     Accept  Reject  No verdict  Average files  9 in 10 end by
         acceptable, 0.5%     90.3%    3.7%        6.0%        1,260.6           2,526
@@ -319,18 +333,18 @@ test "the report is right for a plan that takes thousands of files" with scenari
 
 test "the chart is saved beside the report, or printed in its place" with scenarios {
   with_tool(() => {
-    expect run_command("{usual_plan} --svg chart.svg") == run_command(usual_plan)
-    printed = run_command("{usual_plan} --svg -").stdout
+    expect output_of("--svg chart.svg") == output_of("")
+    printed = output_of("--svg -")
     expect printed.starts_with("<svg ") and printed.ends_with("</svg>\n")
     expect read_file("chart.svg") == printed
-    expect run_command("{usual_plan} --svg nowhere/chart.svg").exit_code == 1
+    expect run_with("--svg nowhere/chart.svg").exit_code == 1
   })
 }
 
 test "the chart is never saved over the results" with scenarios {
   with_tool(() => {
     write_file("log", "..x")
-    expect_refusal("--results-file log --svg ./log", "--svg would overwrite the results")
+    expect_refusal("--results-file log --svg ./log", with_help("--svg would overwrite the results"))
     expect read_file("log") == "..x"
   })
 }
@@ -348,7 +362,7 @@ test "the chart is refused for any of several files, even one that's given twice
       "--results-file monday.txt --results-file monday.txt --svg monday.txt",
       "--column Result --results-file monday.csv --results-file tuesday.csv --svg tuesday.csv",
     )
-    expect_refusal(options, "--svg would overwrite the results")
+    expect_refusal(options, with_help("--svg would overwrite the results"))
     for (name, text) in files { expect read_file(name) == text }
   })
 }
@@ -357,18 +371,18 @@ test "the chart replaces a file that only has the same text as the results" with
   with_tool(() => {
     write_file("monday.txt", "ok\nok\nx\n")
     write_file("chart.svg", "x\nok\n")
-    expect report_of("--results-file monday.txt").starts_with("""
+    expect output_of("--results-file monday.txt").starts_with("""
       No verdict yet: 1 error in 3 files
         56 more clean files would accept the batch, at file 59.
       """)
 
-    printed = report_of("--results-file monday.txt --results-file - --svg chart.svg", "x\nok\n")
+    printed = output_of("--results-file monday.txt --results-file - --svg chart.svg", "x\nok\n")
     expect printed.starts_with("""
       No verdict yet: 2 errors in 5 files
         77 more clean files would accept the batch, at file 82.
       """)
-    expect printed == report_of("--results ..xx.")
-    expect read_file("chart.svg") == report_of("--results ..xx. --svg -")
+    expect printed == output_of("--results ..xx.")
+    expect read_file("chart.svg") == output_of("--results ..xx. --svg -")
   })
 }
 
@@ -378,14 +392,8 @@ const example_chart: [u8] = embed "../example/chart.svg"
 test "the README's picture is what its example draws" with scenarios {
   with_tool(() => {
     write_file("log", example_results)
-    expect run_command("{usual_plan} --results-file log --svg -").stdout.bytes == example_chart
+    expect output_of("--results-file log --svg -").bytes == example_chart
   })
-}
-
-fn report_of(options: Str, input: Str = "") -> Text {
-  run = run_command("{usual_plan} {options}", input: input)
-  expect run.exit_code == 0 and run.stderr == ""
-  run.stdout
 }
 
 // Every twentieth file has an error, and then the rest are clean.
@@ -395,7 +403,7 @@ fn borderline_marks(errors: Int, clean: Int) -> Text {
 
 test "a closing number accepts once the last files can't matter" with scenarios {
   with_tool(() => {
-    expect report_of("--close 6 --results {borderline_marks(5, 49)}x") == """
+    expect output_of("--close 6 --results {borderline_marks(5, 49)}x") == """
       Stop and accept: 5 errors in 149 files
         File 149 reached the accept limit of 5, under the closing rule.
         Not counted: 1 later result.
@@ -440,27 +448,26 @@ test "any other closing number is refused with the range, and gives no chart" wi
   with_tool(() => {
     huge = "9".repeat(30)
     for number in ["3", "9", "0", "-1", "{Int.max_value()}", huge, "-{huge}"] {
-      expect_refusal("--close {number} --svg chart.svg", "{closing_range} 4 to 8")
+      expect_refusal("--close {number} --svg chart.svg", with_help("{closing_range} 4 to 8"))
     }
 
-    expect read_file("chart.svg") is none
-    expect_refusal("--max-sample 2 --close 2 --svg -", "{closing_range} 0 to 1")
-    expect_refusal("--max-sample 30000 --close 2", "{closing_range} 1,306 to 1,309")
+    expect_refusal("--max-sample 2 --close 2 --svg -", with_help("{closing_range} 0 to 1"))
+    expect_refusal("--max-sample 30000 --close 2", with_help("{closing_range} 1,306 to 1,309"))
   })
 }
 
 test "the last closing number is used" with scenarios {
   with_tool(() => {
     number = each(4, 8)
-    expect report_of("--close 3 --close {number}").contains("at most {number} errors")
-    expect report_of("--close auto --close {number}") == report_of("--close {number}")
-    expect report_of("--close {number} --close auto") == report_of("--close 5")
+    expect output_of("--close 3 --close {number}").contains("at most {number} errors")
+    expect output_of("--close auto --close {number}") == output_of("--close {number}")
+    expect output_of("--close {number} --close auto") == output_of("--close 5")
   })
 }
 
 test "the chart says when a verdict is the closing rule's" with scenarios {
   with_tool(() => {
-    expect report_of("--close 6 --results {borderline_marks(5, 49)} --svg -")
+    expect output_of("--close 6 --results {borderline_marks(5, 49)} --svg -")
       .contains(">File 149 reached the accept limit of 5, under the closing rule.</text>")
   })
 }
@@ -468,14 +475,14 @@ test "the chart says when a verdict is the closing rule's" with scenarios {
 test "any word but auto is refused" with scenarios {
   with_tool(() => {
     for word in ["Auto", "automatic", "five", "5.0", "5%", ""] {
-      expect_refusal("--close={word}", "--close has to be a whole number or auto")
+      expect_refusal("--close={word}", with_help("--close has to be a whole number or auto"))
     }
   })
 }
 
 test "auto gives no warning at a maximum that keeps both risks" with scenarios {
   with_tool(() => {
-    expect report_of("--max-sample 161 --close auto --results {borderline_marks(6, 10)}") == """
+    expect output_of("--max-sample 161 --close auto --results {borderline_marks(6, 10)}") == """
       No verdict yet: 6 errors in 130 files
         31 more clean files would accept the batch, at file 161.
 
@@ -513,7 +520,7 @@ test "auto gives no warning at a maximum that keeps both risks" with scenarios {
 
 test "auto can lose the risk of rejecting, and the report says what would do" with scenarios {
   with_tool(() => {
-    expect report_of("--close auto --results {borderline_marks(5, 50)}") == """
+    expect output_of("--close auto --results {borderline_marks(5, 50)}") == """
       Stop and accept: 5 errors in 150 files
         File 150 reached the accept limit of 5, under the closing rule.
 
@@ -551,7 +558,7 @@ test "auto can lose the risk of rejecting, and the report says what would do" wi
 
 test "a closing rule rejects as soon as there are too many errors" with scenarios {
   with_tool(() => {
-    expect report_of("--max-sample 60 --close auto --results ...x....x...") == """
+    expect output_of("--max-sample 60 --close auto --results ...x....x...") == """
       Stop and reject: 2 errors in 9 files
         File 9 reached the reject limit of 2, under the closing rule.
         Not counted: 3 later results.
@@ -584,7 +591,7 @@ test "a closing rule rejects as soon as there are too many errors" with scenario
 test "the maximum that would do can be below the one given" with scenarios {
   with_tool(() => {
     plan = "--acceptable 1% --unacceptable 5% --max-sample 300"
-    expect report_of("{plan} --close auto --results xx") == """
+    expect output_of("{plan} --close auto --results xx") == """
       Stop and reject: 2 errors in 2 files
         File 2 reached the reject limit of 2.
 
@@ -626,7 +633,7 @@ test "the maximum that would do can be below the one given" with scenarios {
 test "the report says when no maximum would do" with scenarios {
   with_tool(() => {
     plan = "--unacceptable 2.1% --max-sample 20"
-    expect report_of("{plan} --close auto --results {".".repeat(19)}") == """
+    expect output_of("{plan} --close auto --results {".".repeat(19)}") == """
       No verdict yet: 0 errors in 19 files
         1 more clean file would accept the batch, at file 20.
 
@@ -669,7 +676,7 @@ test "the results are read from one column of a sheet" with scenarios {
 
         """,
     )
-    expect report_of("--column Result --results-file sample.csv") == """
+    expect output_of("--column Result --results-file sample.csv") == """
       No verdict yet: 1 error in 3 files
         56 more clean files would accept the batch, at file 59.
 
@@ -704,8 +711,6 @@ test "the results are read from one column of a sheet" with scenarios {
   })
 }
 
-const short_plan = "--acceptable 10% --unacceptable 40% --reject-risk 10% --max-sample 20"
-
 test "the last column that's named is used, and no other holds a result" with scenarios {
   with_tool(() => {
     rows = [
@@ -719,7 +724,7 @@ test "the last column that's named is used, and no other holds a result" with sc
     ]
     write_file("sample.csv", rows.join("\r\n"))
     columns = "--column 'First check' --column 'second check '"
-    expect report_of("{short_plan} {columns} --results-file sample.csv") == """
+    expect output_of("{short_plan} {columns} --results-file sample.csv") == """
       Stop and reject: 2 errors in 3 files
         File 3 reached the reject limit of 2.
         Not counted: 2 later results.
@@ -761,7 +766,7 @@ test "each sheet has its own headings" with scenarios {
         + "L-10,B,clean\nL-11,B,\nL-12,B,",
     )
     sheets = "--column Result --results-file monday.csv --results-file tuesday.csv"
-    expect report_of("{short_plan} --max-sample 12 --close auto {sheets}") == """
+    expect output_of("{short_plan} --max-sample 12 --close auto {sheets}") == """
       Stop and accept: 1 error in 10 files
         File 10 reached the accept limit of 1.
 
@@ -793,7 +798,7 @@ test "each sheet has its own headings" with scenarios {
 test "a sheet on standard input may have no results yet" with scenarios {
   with_tool(() => {
     sheet = "File,Result\nL-1,\nL-2,\n"
-    expect report_of("{short_plan} --column Result --results-file -", sheet) == """
+    expect output_of("{short_plan} --column Result --results-file -", sheet) == """
       No verdict yet: 0 errors in 0 files
         6 more clean files would accept the batch, at file 6.
 
@@ -828,13 +833,16 @@ test "a sheet on standard input may have no results yet" with scenarios {
 test "another column needn't be UTF-8" with scenarios {
   with_tool(() => {
     write_file("sheet", concat(["Customer,Result\nCaf", [u8(0xe9)], ",x\n"]))
-    expect report_of("--column Result --results-file sheet") == report_of("--results x")
+    expect output_of("--column Result --results-file sheet") == output_of("--results x")
   })
 }
 
 test "a column needs a results file" with scenarios {
   with_tool(() => {
-    expect_refusal("{each("", "--results ..x")} --column Result", "--column needs --results-file")
+    expect_refusal(
+      "{each("", "--results ..x")} --column Result",
+      with_help("--column needs --results-file"),
+    )
   })
 }
 
@@ -850,7 +858,7 @@ test "a refused sheet gives no report or chart, even after the verdict" with sce
       (
         "Result",
         "File,Result,Note\nL-1,ok,\"Two\nlines\"\nL-2,xx,\nL-3,ok,\n",
-        `row 3: "xx" isn't a result. Write ok or . for a clean file, and error or x for an error`,
+        "row 3: \"xx\" isn't a result. {how_to_write}",
       ),
       ("Result", "Result\nx\nx\nx\n\nx\n", "row 5: {missing_in_sheet}"),
       ("Result", "Result,Note\nok,\"Unsigned\nx,\n", "row 2: a quote isn't closed"),
@@ -858,9 +866,7 @@ test "a refused sheet gives no report or chart, even after the verdict" with sce
     (source, place) = each(("sample.csv", `"sample.csv": `), ("-", ""))
     write_file("sample.csv", sheet)
     options = "--column {name} --results-file {source} --svg {each("chart.svg", "-")}"
-    expect run_command("{usual_plan} {options}", input: sheet)
-      == CommandResult { exit_code: 2, stderr: "when-to-stop: {place}{problem}\n" }
-    expect read_file("chart.svg") is none
+    expect_refusal(options, "{place}{problem}", input: sheet)
   })
 }
 
@@ -928,12 +934,9 @@ test "a sheet gives its column's report and chart, whatever the other cells say"
     names = rows.filter_map(row => row.finding?.name).join(" ")
     output = if svg { "--svg -" } else { "" }
     if rows.find_where(row => row.has_ditto_marks()) is some(at) {
-      expect run_command("{usual_plan} {options} {output}") == CommandResult {
-        exit_code: 2,
-        stderr: "when-to-stop: \"sheet0\": row {at + 2}: {ditto_mark}\n",
-      }
+      expect_refusal("{options} {output}", "\"sheet0\": row {at + 2}: {ditto_mark}")
     } else {
-      expect report_of("{options} {output}") == report_of("--results='{names}' {output}")
+      expect output_of("{options} {output}") == output_of("--results='{names}' {output}")
     }
   })
 }
@@ -957,30 +960,20 @@ test "each file in any sheets is counted in its place, or they're refused" (
     }
 
     if cells.find(none) is some(blank) and cells[blank..].any(cell => cell is not none) {
-      expect run_command("{usual_plan} {options}") == CommandResult {
-        exit_code: 2,
-        stderr: "when-to-stop: {places[blank]}: {missing_in_sheet}\n",
-      }
+      expect_refusal(options, "{places[blank]}: {missing_in_sheet}")
     } else if ditto_place is some(place) {
-      expect run_command("{usual_plan} {options}")
-        == CommandResult { exit_code: 2, stderr: "when-to-stop: {place}: {ditto_mark}\n" }
+      expect_refusal(options, "{place}: {ditto_mark}")
     } else {
       names = cells.filter_map(cell => cell?.name).join(" ")
-      expect report_of(options) == report_of("--results='{names}'")
+      expect output_of(options) == output_of("--results='{names}'")
     }
   })
 }
 
-// The sheet has to be refused by this row, with no report or chart.
-fn expect_refused_row(sheet: Str, row: Int, problem: Str) {
+// Saves the text as sample.csv, and returns the options that read it and save its chart.
+fn write_sample(sheet: Str) -> Text {
   write_file("sample.csv", sheet)
-  expect run_command("{usual_plan} --column Result --results-file sample.csv --svg chart.svg")
-    == CommandResult {
-      exit_code: 2,
-      stderr: "when-to-stop: \"sample.csv\": row {row}: {problem}\n",
-    }
-
-  expect read_file("chart.svg") is none
+  "--column Result --results-file sample.csv --svg chart.svg"
 }
 
 const ditto_mark = "a quote that may be a ditto mark joins this row to the next. "
@@ -989,15 +982,13 @@ const ditto_mark = "a quote that may be a ditto mark joins this row to the next.
 test "ditto marks don't hide the row between them" with scenarios {
   with_tool(() => {
     clean = List.filled_by(80, at => "L-{at + 4},ok,\n").join("")
-    expect_refused_row(
-      "File,Result,Note\nL-1,x,Unsigned\nL-2,x,\"\nL-3,x,\"\n{clean}",
-      3,
-      ditto_mark,
+    expect_refusal(
+      write_sample("File,Result,Note\nL-1,x,Unsigned\nL-2,x,\"\nL-3,x,\"\n{clean}"),
+      "\"sample.csv\": row 3: {ditto_mark}",
     )
-    expect_refused_row(
-      "File,Note,Result\r\nL-1,,ok\r\nL-2,Unsigned,x\r\nL-3, \" ,x\r\nL-4, \" ,x\r\n",
-      4,
-      ditto_mark,
+    expect_refusal(
+      write_sample("File,Note,Result\r\nL-1,,ok\r\nL-2,Unsigned,x\r\nL-3, \" ,x\r\nL-4, \" ,x\r\n"),
+      "\"sample.csv\": row 4: {ditto_mark}",
     )
   })
 }
@@ -1007,27 +998,29 @@ test "a missing quote doesn't hide its row's result" with scenarios {
     start = "Customer,Result,Note\nA,x,\nB,x,\n"
     problem = "there's text after a cell's closing quote"
     row = each(`"Mill Lane,x," Unsigned"`, `"Mill Lane, x, "Unsigned"`, `"Mill Lane,x,5" binder`)
-    expect_refused_row("{start}{row}\n", 4, problem)
-    expect_refused_row("{start}C,x,\nD,ok,\"Smith, J\" signed it\n", 5, problem)
+    expect_refusal(write_sample("{start}{row}\n"), "\"sample.csv\": row 4: {problem}")
+    expect_refusal(
+      write_sample("{start}C,x,\nD,ok,\"Smith, J\" signed it\n"),
+      "\"sample.csv\": row 5: {problem}",
+    )
   })
 }
 
 test "a comma too many or too few doesn't leave a file unchecked" with scenarios {
   with_tool(() => {
-    expect_refused_row(
-      "File,Customer,Note,Result\nL-1,A,,x\nL-2,B,,x\nL-3,Mill Lane, Ltd,,x\n",
-      4,
-      "it has 5 cells, but the sheet has 4 headings",
+    expect_refusal(
+      write_sample("File,Customer,Note,Result\nL-1,A,,x\nL-2,B,,x\nL-3,Mill Lane, Ltd,,x\n"),
+      "\"sample.csv\": row 4: it has 5 cells, but the sheet has 4 headings",
     )
-    expect_refused_row(
-      "File,Customer,Note,Result,Initials\nL-1,A,,x,\nL-2,B,,x,\nL-3,Mill Lane, Ltd,,x,\n",
-      4,
-      "it has 6 cells, but the sheet has 5 headings",
+    expect_refusal(
+      write_sample(
+        "File,Customer,Note,Result,Initials\nL-1,A,,x,\nL-2,B,,x,\nL-3,Mill Lane, Ltd,,x,\n"
+      ),
+      "\"sample.csv\": row 4: it has 6 cells, but the sheet has 5 headings",
     )
-    expect_refused_row(
-      "File,Note,Result\nA,,x\nB,,x\nC,x\n",
-      4,
-      "it has 2 cells, but the sheet has 3 headings",
+    expect_refusal(
+      write_sample("File,Note,Result\nA,,x\nB,,x\nC,x\n"),
+      "\"sample.csv\": row 4: it has 2 cells, but the sheet has 3 headings",
     )
   })
 }
@@ -1037,12 +1030,11 @@ test "a file that's named twice doesn't count twice" with scenarios {
     write_file("monday.txt", "{".".repeat(18)}\n")
     expect_refusal(
       "--results-file monday.txt --results-file ./monday.txt --svg chart.svg",
-      `--results-file: "monday.txt" is given twice, the second time as "./monday.txt"`,
+      with_help(`--results-file: "monday.txt" is given twice, the second time as "./monday.txt"`),
     )
-    expect read_file("chart.svg") is none
     expect_refusal(
       "--results-file - --results-file -",
-      "--results-file: standard input is given twice",
+      with_help("--results-file: standard input is given twice"),
     )
   })
 }
@@ -1057,6 +1049,21 @@ table Alias    | path: Str        | file: Int {
   piped        | "-"              | 3
 }
 
+fn Alias.shown(self) -> Text {
+  if self == :piped { "standard input" } else { "\"{@path}\"" }
+}
+
+// Returns what's said of the first file that's named again, if any is.
+fn first_repeat(aliases: [Alias]) -> Text? {
+  for at, second in aliases {
+    first = aliases[..at].first_where(alias => alias.file == second.file) else continue
+    renamed = if first == second { "" } else { ", the second time as {second.shown()}" }
+    return "--results-file: {first.shown()} is given twice{renamed}"
+  }
+
+  none
+}
+
 test "each file counts once however it's named, or the run is refused" with scenarios {
   with_tool(() => {
     (column, text) = each(("", "ok\n"), ("--column Result", "Result\nok\n"))
@@ -1064,11 +1071,10 @@ test "each file counts once however it's named, or the run is refused" with scen
     write_file("week/tuesday", text)
     aliases = List.filled_by(each(2, 3), _ => each(Alias.all))
     options = column + aliases.map(alias => " --results-file {alias.path}").join("")
-    if Set.of(aliases.map(alias => alias.file)).size == aliases.size {
-      expect report_of(options, text) == report_of("--results {".".repeat(aliases.size)}")
+    if first_repeat(aliases) is some(problem) {
+      expect_refusal(options, with_help(problem), input: text)
     } else {
-      run = run_command("{usual_plan} {options}", input: text)
-      expect run.exit_code == 2 and run.stdout == "" and run.stderr.contains(" is given twice")
+      expect output_of(options, text) == output_of("--results {".".repeat(aliases.size)}")
     }
   })
 }
@@ -1086,11 +1092,11 @@ test "two sheets with the same text both count, and so do their harmless quotes"
     ]
     write_file("monday.csv", rows.join("\n"))
     write_file("tuesday.csv", rows.join("\n"))
-    printed = report_of("--column Result --results-file monday.csv --results-file tuesday.csv")
+    printed = output_of("--column Result --results-file monday.csv --results-file tuesday.csv")
     expect printed.starts_with("""
       No verdict yet: 2 errors in 10 files
         72 more clean files would accept the batch, at file 82.
       """)
-    expect printed == report_of("--results ..x.. --results ..x..")
+    expect printed == output_of("--results ..x.. --results ..x..")
   })
 }
