@@ -1,4 +1,5 @@
-// These tests run the real main on a simulated machine.
+// These helpers run the real main on a simulated machine. The tests that use them are in command/,
+// which has a file for each subject.
 import server/scenarios { CommandResult, read_file, run_command, write_file }
 import ./helpers { is_like_ditto_marks }
 import ./review { Finding }
@@ -9,26 +10,26 @@ const usual_plan =
 // These options go after the usual plan's, and replace them.
 const short_plan = "--acceptable 10% --unacceptable 40% --reject-risk 10% --max-sample 20"
 
-fn with_tool(scene: fn()) { scenarios.run(main, autostart: false, scene) }
+pub fn with_tool(scene: fn()) { scenarios.run(main, autostart: false, scene) }
 
 fn run_with(options: Str, input: Str = "") -> CommandResult {
   run_command("{usual_plan} {options}", input: input)
 }
 
 // Returns what's printed by a run that has to succeed.
-fn output_of(options: Str, input: Str = "") -> Text {
+pub fn output_of(options: Str, input: Str = "") -> Text {
   run = run_with(options, input)
   expect run.exit_code == 0 and run.stderr == ""
   run.stdout
 }
 
 // Returns the report's first section.
-fn verdict_of(options: Str, input: Str = "") -> Text {
+pub fn verdict_of(options: Str, input: Str = "") -> Text {
   output_of(options, input).cut_text("\n\n").0
 }
 
 // A refused run prints only its message, and neither makes chart.svg nor changes it.
-fn expect_refusal(options: Str, message: Str, input: Str = "") {
+pub fn expect_refusal(options: Str, message: Str, input: Str = "") {
   earlier_chart = read_file("chart.svg")
   expect run_with(options, input)
     == CommandResult { exit_code: 2, stderr: "when-to-stop: {message}\n" }
@@ -36,109 +37,7 @@ fn expect_refusal(options: Str, message: Str, input: Str = "") {
 }
 
 // The message for a mistake on the command line, as opposed to one in the results.
-fn with_help(problem: Str) -> Text { "{problem} (see --help)" }
-
-test "the limits are printed a row for each change" with scenarios {
-  with_tool(() => {
-    expect output_of("--max-sample 47").ends_with("""
-      Limits on the errors found (- means not yet possible)
-        Files checked  Accept at or below  Reject at or above
-        1 to 2                          -                   -
-        3 to 23                         -                   3
-        24 to 35                        -                   4
-        36 to 46                        0                   4
-        47                              0                   5
-
-      """)
-  })
-}
-
-test "terms that make no plan are refused" with scenarios {
-  with_tool(() => {
-    expect_refusal("--max-sample 0", with_help("--max-sample: must be at least 1"))
-    expect_refusal("--max-sample -{"9".repeat(30)}", with_help("--max-sample: must be at least 1"))
-    expect_refusal("--max-sample {Int.max_value()}", too_many_files)
-    expect_refusal("--max-sample many", with_help("--max-sample has to be an integer"))
-    expect_refusal("--acceptable 8%", with_help("--acceptable must be below --unacceptable"))
-    expect_refusal("--reject-risk 90%", with_help("the two risks must add up to under 100%"))
-    expect_refusal(
-      "--acceptable 0.5",
-      with_help(
-        "--acceptable must be above 0% and below 100%, with a % sign and at most 6 decimals"
-      ),
-    )
-  })
-}
-
-const too_many_files = with_help("--max-sample: must be at most 1,000,000")
-
-test "a huge maximum is refused, and doesn't crash" with scenarios {
-  with_tool(() => expect_refusal("--max-sample {each(99_999_999_999, 1_000_001)}", too_many_files))
-}
-
-test "any maximum above a million is refused, however long" (excess: u32, more_digits: List<u8>)
-    with scenarios {
-  with_tool(() => {
-    digits = more_digits.map(digit => "{digit % 10}").join("")
-    expect_refusal("--max-sample {1_000_001 + Int(excess)}{digits}", too_many_files)
-    expect_refusal("--max-sample {Int.max_value()}{digits}", too_many_files)
-  })
-}
-
-test "each outcome is put in words" with scenarios {
-  with_tool(() => {
-    expect verdict_of("")
-      == "No verdict yet: 0 errors in 0 files\n  36 more clean files would accept the batch, at file 36."
-    expect verdict_of("--results {".".repeat(35)}")
-      == "No verdict yet: 0 errors in 35 files\n  1 more clean file would accept the batch, at file 36."
-    expect verdict_of("--results ..x --max-sample 58") == """
-      No verdict yet: 1 error in 3 files
-        The batch can't be accepted within the maximum sample of 58 files, even if the rest are clean.
-      """
-    expect verdict_of("--results {".".repeat(36)}xxxxxx") == """
-      Stop and accept: 0 errors in 36 files
-        File 36 reached the accept limit of 0.
-        Not counted: 6 later results.
-      """
-    expect verdict_of("--results x.xx")
-      == "Stop and reject: 3 errors in 4 files\n  File 4 reached the reject limit of 3."
-    expect verdict_of("--results x.xx --max-sample 3") == """
-      Stop with no verdict: 2 errors in 3 files
-        The maximum sample was used up before either boundary was reached.
-        Not counted: 1 later result.
-      """
-  })
-}
-
-test "a review that can reach neither boundary says so, and goes on to the maximum" with scenarios {
-  with_tool(() => {
-    no_verdict = "The batch can't be accepted or rejected within the maximum sample of 20 files, "
-      + "whatever the rest show."
-    expect verdict_of("--max-sample 20 --results {".".repeat(17)}") == """
-      No verdict yet: 0 errors in 17 files
-        The batch can't be accepted within the maximum sample of 20 files, even if the rest are clean.
-      """
-    expect verdict_of("--max-sample 20 --results {".".repeat(18)} --svg chart.svg")
-      == "No verdict yet: 0 errors in 18 files\n  {no_verdict}"
-    expect read_file("chart.svg") is some(svg) and svg.replace("&#39;", "'").count(no_verdict) == 2
-    expect verdict_of("--max-sample 20 --results {".".repeat(18)}x")
-      == "No verdict yet: 1 error in 19 files\n  {no_verdict}"
-    expect verdict_of("--max-sample 20 --results {".".repeat(18)}xx")
-      .starts_with("Stop with no verdict: 2 errors in 20 files")
-    expect verdict_of("--max-sample 1").ends_with("sample of 1 file, whatever the rest show.")
-  })
-}
-
-test "the forecasts still run to the maximum once no verdict can come" with scenarios {
-  with_tool(() => {
-    printed = output_of("--max-sample 20 --results {".".repeat(each(17, 18))}")
-    expect printed.contains("""
-        acceptable, 2%       0.0%    0.7%       99.3%           20.0              20
-        borderline, 4.36%    0.0%    5.4%       94.6%           19.7              20
-        unacceptable, 8%     0.0%   21.2%       78.8%           18.8              20
-      """)
-  })
-}
+pub fn with_help(problem: Str) -> Text { "{problem} (see --help)" }
 
 test "results come from options, a file or standard input" with scenarios {
   with_tool(() => {
@@ -148,10 +47,6 @@ test "results come from options, a file or standard input" with scenarios {
     expect verdict_of("--results 'x.xx# Monday' --results ..") == verdict_of("--results x.xx..")
     expect verdict_of("--results-file log") == expected
     expect verdict_of("--results-file -", input: ".. x.") == expected
-    expect_refusal(
-      "--results . --results-file log",
-      with_help("give --results or --results-file, not both"),
-    )
   })
 }
 
@@ -294,43 +189,6 @@ test "refused results give no report or chart, from any source, even after the v
   })
 }
 
-// The first and last rows were also worked out in exact fractions, by a separate program.
-test "the report says what to expect, and warns of a short sample" with scenarios {
-  with_tool(() => {
-    expect output_of("").contains("""
-      The plan
-        Acceptable error rate:    2% (risk of rejecting: 5%)
-        Unacceptable error rate:  8% (risk of accepting: 10%)
-        Maximum sample:           150 files
-
-      What to expect of a whole review
-        True error rate    Accept  Reject  No verdict  Average files  9 in 10 end by
-        acceptable, 2%      92.2%    3.0%        4.8%           60.0             105
-        borderline, 4.36%   49.2%   34.0%       16.8%           77.2             150
-        unacceptable, 8%     9.4%   86.7%        3.8%           52.5             108
-
-      Limits
-      """)
-    expect output_of("--max-sample 100").contains("\n  Warning: Many reviews")
-  })
-}
-
-// A separate program worked out all three rows in exact fractions.
-test "the report is right for a plan that takes thousands of files" with scenarios {
-  with_tool(() => {
-    printed = output_of("--acceptable 0.5% --unacceptable 1% --max-sample 3000")
-    expect printed.contains("""
-      What to expect of a whole review
-        True error rate     Accept  Reject  No verdict  Average files  9 in 10 end by
-        acceptable, 0.5%     90.3%    3.7%        6.0%        1,260.6           2,526
-        borderline, 0.722%   46.9%   32.9%       20.2%        1,681.6           3,000
-        unacceptable, 1%      9.5%   83.6%        6.9%        1,266.6           2,648
-
-      Limits
-      """)
-  })
-}
-
 test "the chart is saved beside the report, or printed in its place" with scenarios {
   with_tool(() => {
     expect output_of("--svg chart.svg") == output_of("")
@@ -442,41 +300,10 @@ test "a closing number accepts once the last files can't matter" with scenarios 
   })
 }
 
-const closing_range = "--close: for this plan, a number must be from"
-
-test "any other closing number is refused with the range, and gives no chart" with scenarios {
-  with_tool(() => {
-    huge = "9".repeat(30)
-    for number in ["3", "9", "0", "-1", "{Int.max_value()}", huge, "-{huge}"] {
-      expect_refusal("--close {number} --svg chart.svg", with_help("{closing_range} 4 to 8"))
-    }
-
-    expect_refusal("--max-sample 2 --close 2 --svg -", with_help("{closing_range} 0 to 1"))
-    expect_refusal("--max-sample 30000 --close 2", with_help("{closing_range} 1,306 to 1,309"))
-  })
-}
-
-test "the last closing number is used" with scenarios {
-  with_tool(() => {
-    number = each(4, 8)
-    expect output_of("--close 3 --close {number}").contains("at most {number} errors")
-    expect output_of("--close auto --close {number}") == output_of("--close {number}")
-    expect output_of("--close {number} --close auto") == output_of("--close 5")
-  })
-}
-
 test "the chart says when a verdict is the closing rule's" with scenarios {
   with_tool(() => {
     expect output_of("--close 6 --results {borderline_marks(5, 49)} --svg -")
       .contains(">File 149 reached the accept limit of 5, under the closing rule.</text>")
-  })
-}
-
-test "any word but auto is refused" with scenarios {
-  with_tool(() => {
-    for word in ["Auto", "automatic", "five", "5.0", "5%", ""] {
-      expect_refusal("--close={word}", with_help("--close has to be a whole number or auto"))
-    }
   })
 }
 
@@ -834,15 +661,6 @@ test "another column needn't be UTF-8" with scenarios {
   with_tool(() => {
     write_file("sheet", concat(["Customer,Result\nCaf", [u8(0xe9)], ",x\n"]))
     expect output_of("--column Result --results-file sheet") == output_of("--results x")
-  })
-}
-
-test "a column needs a results file" with scenarios {
-  with_tool(() => {
-    expect_refusal(
-      "{each("", "--results ..x")} --column Result",
-      with_help("--column needs --results-file"),
-    )
   })
 }
 
