@@ -45,6 +45,14 @@ test "results come from options, a file or standard input" with scenarios {
   })
 }
 
+test "every dot in a run of marks is a clean file, even one that looks like punctuation"
+    with scenarios {
+  with_tool(() => {
+    expect verdict_of("--results x.").starts_with("No verdict yet: 1 error in 2 files\n")
+    expect verdict_of("--results ...").starts_with("No verdict yet: 0 errors in 3 files\n")
+  })
+}
+
 test "a second results file doesn't undo the first one's verdict" with scenarios {
   with_tool(() => {
     write_file("monday", "xxx")

@@ -1,6 +1,6 @@
 // Where the chart goes. test/overwrite.sh tries links and real standard input.
 import server/scenarios { read_file, write_file }
-import /src/main { expect_refusal, output_of, run_with, with_help, with_tool }
+import /src/main { expect_refusal, how_to_write, output_of, run_with, with_help, with_tool }
 
 const example_results: [u8] = embed "../../example/results.txt"
 const example_chart: [u8] = embed "../../example/chart.svg"
@@ -19,6 +19,14 @@ test "the README's picture is what its example draws" with scenarios {
   with_tool(() => {
     write_file("log", example_results)
     expect output_of("--results-file log --svg -").bytes == example_chart
+  })
+}
+
+test "a refused run leaves an earlier chart in place" with scenarios {
+  with_tool(() => {
+    _ = output_of("--results ok --svg chart.svg")
+    expect_refusal("--results oops --svg chart.svg", "line 1: oops isn't a result. {how_to_write}")
+    expect read_file("chart.svg") == output_of("--results ok --svg -")
   })
 }
 

@@ -10,9 +10,15 @@ const ditto_mark = "a quote that may be a ditto mark joins this row to the next.
   + "Write the cell's text in its place"
 
 // Saves the text as sample.csv, and returns the options that read it and save its chart.
-fn write_sample(sheet: Str) -> Text {
+fn write_sample(sheet: [u8]) -> Text {
   write_file("sample.csv", sheet)
   "--column Result --results-file sample.csv --svg chart.svg"
+}
+
+fn as_utf16(ascii: Str) -> List<u8> {
+  var saved: List<u8> = [0xff, 0xfe]
+  for letter in ascii.bytes { saved.put_le16(letter) }
+  saved
 }
 
 // One file's row, with any text at all in the other columns.
@@ -332,6 +338,38 @@ test "a refused sheet gives no report or chart, even after the verdict" with sce
     write_file("sample.csv", sheet)
     options = "--column {name} --results-file {source} --svg {each("chart.svg", "-")}"
     expect_refusal(options, "{place}{problem}", input: sheet)
+  })
+}
+
+test "a file that's left unchecked in one sheet refuses a result in the next" with scenarios {
+  with_tool(() => {
+    write_file("monday.csv", "File,Result\nL-1,ok\nL-2,\n")
+    write_file("tuesday.csv", "File,Result\nL-3,x\n")
+    expect_refusal(
+      "--column Result --results-file monday.csv --results-file tuesday.csv",
+      "\"monday.csv\": row 3: {missing_in_sheet}",
+    )
+  })
+}
+
+test "a blank line has a row number, and a line of two quotes isn't blank" with scenarios {
+  with_tool(() => {
+    expect_refusal(
+      write_sample("File,Result\nL-1,ok\n\n\"\"\nL-2,x\n"),
+      "\"sample.csv\": row 4: it has 1 cell, but the sheet has 2 headings",
+    )
+  })
+}
+
+test "a sheet that's saved with semicolons or as UTF-16 is refused" with scenarios {
+  with_tool(() => {
+    no_heading = `no column is headed "Result"`
+    (sheet, problem) = each(
+      (copy "File;Result\r\nL-1;x\r\n".bytes, no_heading),
+      (as_utf16("File,Result\nL-1,x\n"), no_heading),
+      (as_utf16("File,Result\r\nL-1,x\r\n"), "a CR isn't followed by an LF"),
+    )
+    expect_refusal(write_sample(sheet), "\"sample.csv\": row 1: {problem}")
   })
 }
 
