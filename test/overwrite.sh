@@ -1,17 +1,8 @@
 #!/bin/sh
-# The chart may replace a file exactly when no results are read from it. This tries the built
-# program, $PROGRAM, with each way to open standard input, and each name for the chart.
+# The chart may replace a file exactly when no results are read from it. This tries each way to open
+# standard input, and each name for the results and for the chart.
 set -eu
-
-review() {
-  "$PROGRAM" --acceptable 2% --unacceptable 8% --reject-risk 5% --accept-risk 10% \
-    --max-sample 150 "$@"
-}
-
-fail() {
-  echo "$run: $1"
-  exit 1
-}
+. "$(dirname "$0")/helpers.sh"
 
 # Writes the file log, with $titles lines before its results, and some other files and names.
 write_files() {
@@ -27,9 +18,8 @@ write_files() {
 
 # Reviews with log as standard input, opened by $opening, once its first $skipped lines are read.
 review_log() {
-  run="review $* $opening log, after $skipped lines"
-  code=0
-  eval "skip_and_review \"\$@\" $opening log" > report 2> message || code=$?
+  trying="review $* $opening log, after $skipped lines"
+  eval "skip_and_review \"\$@\" $opening log"
 }
 
 skip_and_review() {
@@ -37,20 +27,23 @@ skip_and_review() {
   review "$@"
 }
 
-expect_refused() {
-  review_log "$@"
-  cmp -s log kept && cmp -s hard kept && [ -L soft ] && [ -L softer ] ||
-    fail 'the results were overwritten'
-  [ "$code" = 2 ] && [ ! -s report ] && grep -qF -- '--svg would overwrite the results' message ||
-    fail "it wasn't refused for the chart: $(cat message)"
+# Takes the sources of the results, and tries the chart under each of log's names.
+expect_log_kept() {
+  for output in log ./log "$PWD/log" hard soft softer /dev/stdin; do
+    expect_refusal '--svg would overwrite the results' \
+      review_log $column $(as_options "$@") --svg "$output"
+    cmp -s log kept && cmp -s hard kept && [ -L soft ] && [ -L softer ] ||
+      fail 'the results were overwritten'
+  done
 }
+
+as_options() { printf -- '--results-file %s ' "$@"; }
 
 # The report and the chart have to be those of all the results, so the check can use up none.
 expect_saved() {
   results=$1 output=$2
   shift 2
-  review_log "$@" --svg "$output"
-  [ "$code" = 0 ] || fail "it was refused: $(cat message)"
+  review_log "$@" --svg "$output" > report 2> message || fail "it was refused: $(cat message)"
   review --results "$results" --svg expected.svg | cmp -s - report || fail 'the report is wrong'
   cmp -s expected.svg "$output" || fail 'the chart is wrong'
 }
@@ -64,9 +57,7 @@ for heading in '' Result; do
       # It's refused however much was read before, even all of it, and ahead of a repeated source.
       for skipped in "$titles" $(wc -l < log); do
         for sources in - '- other' 'other -' '- -' 'log -' /dev/stdin; do
-          for output in log ./log "$PWD/log" hard soft softer /dev/stdin; do
-            expect_refused $column $(printf -- '--results-file %s ' $sources) --svg "$output"
-          done
+          expect_log_kept $sources
         done
       done
 
@@ -82,5 +73,17 @@ for heading in '' Result; do
       write_files
       expect_saved .x log --results .x
     done
+  done
+
+  # The results may go by any of their names too, alone or among others.
+  opening='<' titles=0 skipped=0
+  write_files
+  for name in log hard soft - /dev/stdin; do
+    expect_log_kept $name
+    expect_log_kept $name other
+    expect_log_kept other $name
+    expect_saved ..x spare $column $(as_options $name)
+    expect_saved ..xx spare $column $(as_options $name other)
+    expect_saved x..x spare $column $(as_options other $name)
   done
 done

@@ -1,4 +1,4 @@
-// No results file counts twice. test/run.sh tries links and real standard input.
+// No results file counts twice. test/repeated.sh tries links and real standard input.
 import server/scenarios { write_file }
 import /src/main { expect_refusal, output_of, with_help, with_tool }
 
