@@ -2,7 +2,7 @@
 import cores
 import markup
 import ./assessment { Assessment }
-import ./drawing { Area, Axis, Mark, Plot, Point, line, region, round_step }
+import ./drawing { Area, Axis, KeyRow, Mark, Plot, Point, legend, line, region, round_step, title }
 import ./forecast { Forecast, forecast }
 import ./outlook { chance_text }
 import ./wald { Terms }
@@ -47,14 +47,16 @@ fn Curves.points(self, plot: Plot, height: fn(Forecast) -> F64) -> List<Point> {
 pub fn Curves.acceptance_panel(self, assessment: Assessment, area: Area) -> Html {
   plot = Plot { area, across: @rates, up: Axis { low: 0.0, high: 108.0, step: 25.0, unit: "%" } }
   accepted = @points(plot, sample => sample.accepted * 100.0)
+  key: KeyRow = [
+    ("curve accept", "Accept"),
+    ("aside reject", "Reject"),
+    ("aside inconclusive", "No verdict"),
+  ]
   var layers: List<Html> = [
     shade("zone accept", plot, accepted),
-    plot.frame("Chance of acceptance", caption),
-    plot.legend([
-      ("curve accept", "Accept"),
-      ("aside reject", "Reject"),
-      ("aside inconclusive", "No verdict"),
-    ]),
+    title(area, "Chance of acceptance"),
+    plot.frame(caption),
+    legend(area, [key]),
     line("aside reject", @points(plot, sample => sample.rejected * 100.0)),
     line("aside inconclusive", @points(plot, sample => sample.inconclusive * 100.0)),
     line("curve accept", accepted),
@@ -74,10 +76,11 @@ pub fn Curves.workload_panel(self, assessment: Assessment, area: Area) -> Html {
     else panic("there are forecasts")
   plot = Plot { area, across: @rates, up: Axis.counting(most * 1.08, 6) }
   mean = @points(plot, sample => sample.mean_files)
-  var key: List<(Str, Str)> = [("curve work", "Average"), ("aside work", "9 in 10 end by")]
+  var key: KeyRow = [("curve work", "Average"), ("aside work", "9 in 10 end by")]
   var layers: List<Html> = [
     shade("zone work", plot, mean),
-    plot.frame("Expected workload, in files", caption),
+    title(area, "Expected workload, in files"),
+    plot.frame(caption),
   ]
 
   maximum = F64(assessment.plan.max_sample())
@@ -86,7 +89,7 @@ pub fn Curves.workload_panel(self, assessment: Assessment, area: Area) -> Html {
     layers.push(line("ceiling", @points(plot, _ => maximum)))
   }
 
-  layers.push(plot.legend(key))
+  layers.push(legend(area, [key]))
   layers.push(line("aside work", @points(plot, sample => F64(sample.usual_files))))
   layers.push(line("curve work", mean))
   marks = assessment.given_rates().map(((rate, given)) => Mark {

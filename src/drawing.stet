@@ -63,11 +63,9 @@ pub fn Plot.point(self, across: F64, up: F64) -> Point {
   }
 }
 
-// Draws the grid and its labels, with the title above and the caption below. `headroom` raises the
-// title over a taller key.
-pub fn Plot.frame(self, title: Str, caption: Str, headroom: F64 = 0.0) -> Html {
-  above = Point { x: @area.left, y: @area.top - 40.0 - headroom }
-  var shapes: List<Html> = [label("title", above, title)]
+// Draws the grid and its labels, with the caption below.
+pub fn Plot.frame(self, caption: Str) -> Html {
+  var shapes = List<Html>()
   for tick in @across.ticks() {
     foot = @point(tick, @up.low)
     shapes.push(line("grid", [foot, @point(tick, @up.high)]))
@@ -84,16 +82,30 @@ pub fn Plot.frame(self, title: Str, caption: Str, headroom: F64 = 0.0) -> Html {
   "{shapes}{label("caption", below, caption)}"
 }
 
-pub const key_row_height = 20.0
-
-// Draws a row or two above the plot that say what each class of line stands for.
-pub fn Plot.legend(self, first_row: [(Str, Str)], second_row: [(Str, Str)] = []) -> Html {
-  lowest = Point { x: @area.left, y: @area.top - 18.0 }
-  highest = if second_row.is_empty() { lowest } else { lowest.moved(0.0, -key_row_height) }
-  "<g class=\"legend\">\n{key_row(highest, first_row)}{key_row(lowest, second_row)}</g>\n"
+pub fn title(panel: Area, text: Str) -> Html {
+  label("title", Point { x: panel.left, y: panel.top - 40.0 }, text)
 }
 
-fn key_row(start: Point, entries: [(Str, Str)]) -> Html {
+// Each entry is a class of line, and what it stands for.
+pub type KeyRow = List<(Literal, Literal)>
+
+const key_row_height = 20.0
+
+// A key's first row is just above its panel, and any others reach down into it.
+pub fn legend(panel: Area, key: [KeyRow]) -> Html {
+  first = Point { x: panel.left, y: panel.top - 18.0 }
+  rows =
+    List.filled_by(key.size, at => key_row(first.moved(0.0, key_row_height * F64(at)), key[at]))
+  "<g class=\"legend\">\n{rows}</g>\n"
+}
+
+// Returns the part of a panel that its key leaves for the plot.
+pub fn Area.below_key(self, key: [KeyRow]) -> Area {
+  taken = key_row_height * F64(key.size - 1)
+  Area { ..self, top: @top + taken, height: @height - taken }
+}
+
+fn key_row(start: Point, entries: KeyRow) -> Html {
   var shapes = List<Html>(), at = start
   for (class, meaning) in entries {
     shapes.push(line(class, [at, at.moved(20.0, 0.0)]))

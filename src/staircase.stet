@@ -1,7 +1,9 @@
 // The main panel: the errors found, as a staircase between the two boundaries.
 import markup
 import ./assessment { Assessment }
-import ./drawing { Area, Axis, Plot, Point, dot, key_row_height, label, line, region, text_width }
+import ./drawing {
+  Area, Axis, KeyRow, Plot, Point, dot, label, legend, line, region, text_width, title,
+}
 import ./plan { Plan, stretches }
 import ./review { Outcome, Review, errors_in, is_between }
 import ./wald { Boundary, Line }
@@ -26,24 +28,15 @@ pub fn staircase_panel(assessment: Assessment, area: Area) -> Html {
     "Files checked: the first {shown.with_commas()} of at most {maximum}"
   }
 
-  var key: List<(Str, Str)> = [
-    ("steps", "Errors so far"),
-    ("boundary accept", "Accept line"),
-    ("boundary reject", "Reject line"),
-    ("limit", "Whole-number limit, and the files that it holds for"),
-  ]
-  if review.outcome is :unfinished(:can_accept(_)) { key.push(("ahead", "Shortest way to accept")) }
-
-  // The first row is full, so the plot gives up some height for a second.
-  second_row = closing_key(plot, plan)
-  headroom = if second_row.is_empty() { 0.0 } else { key_row_height }
-  plot.area = Area { ..area, top: area.top + headroom, height: area.height - headroom }
+  key = key_rows(plot, assessment)
+  plot.area = area.below_key(key)
 
   var layers: List<Html> = [
     zone(plot, plan, :accept),
     zone(plot, plan, :reject),
-    plot.frame("Errors found, file by file", caption, headroom),
-    plot.legend(key, second_row),
+    title(area, "Errors found, file by file"),
+    plot.frame(caption),
+    legend(area, key),
     limit_marks(plot, plan, :accept, shown),
     limit_marks(plot, plan, :reject, shown),
     way_ahead(plot, review),
@@ -125,11 +118,25 @@ fn piece(plot: Plot, edge: Line, from: F64, to: F64) -> List<Point> {
   [plot.point(first, edge.at(first)), plot.point(last, edge.at(last))]
 }
 
-// Names the closing rule's pieces, if any are drawn.
-fn closing_key(plot: Plot, plan: Plan) -> List<(Str, Str)> {
-  from constants
+// The first row is full, so a closing rule's pieces get a second.
+fn key_rows(plot: Plot, assessment: Assessment) -> List<KeyRow> {
+  var first: KeyRow = [
+    ("steps", "Errors so far"),
+    ("boundary accept", "Accept line"),
+    ("boundary reject", "Reject line"),
+    ("limit", "Whole-number limit, and the files that it holds for"),
+  ]
+  if assessment.review.outcome is :unfinished(:can_accept(_)) {
+    first.push(("ahead", "Shortest way to accept"))
+  }
 
-  var key = List<(Str, Str)>()
+  second = closing_key(plot, assessment.plan)
+  if second.is_empty() { [first] } else { [first, second] }
+}
+
+// Names the closing rule's pieces, if any are drawn. That depends on the plot's axes, not its size.
+fn closing_key(plot: Plot, plan: Plan) -> KeyRow {
+  var key: KeyRow = []
   if not Outline(plot, plan, :accept).closing.is_empty() {
     key.push(("closing accept", "Closing rule: certain to accept"))
   }
