@@ -1,7 +1,6 @@
 // All that's known about one batch, worked out once, so that every output tells the same story.
-import ./forecast { Forecast, forecast }
+import ./forecast { forecast }
 import ./outlook { Outlook, borderline_rate }
-import ./percent { Percent }
 import ./plan { Plan }
 import ./review { Finding, Review, review }
 import ./wald { Boundary }
@@ -22,11 +21,6 @@ pub fn Assessment.new(take plan: Plan, take results: List<Finding>) -> Assessmen
   claim result.plan == old plan and result.results == old results
 
   Assessment { review: review(plan, results), outlook: Outlook(plan), plan, results }
-}
-
-// Returns the acceptable and unacceptable rates, each with its forecast.
-pub fn Assessment.given_rates(self) -> [(Percent, Forecast); 2] {
-  [(@plan.terms.acceptable, @outlook.acceptable), (@plan.terms.unacceptable, @outlook.unacceptable)]
 }
 
 pub fn Assessment.headline(self) -> Text {

@@ -5,6 +5,7 @@ import ./assessment { Assessment }
 import ./drawing { Area, Axis, KeyRow, Mark, Plot, Point, legend, line, region, round_step, title }
 import ./forecast { Forecast, forecast }
 import ./outlook { chance_text }
+import ./percent { Percent }
 import ./wald { Terms }
 
 // The axis is in percent, and the forecasts are in order of their rates.
@@ -62,7 +63,7 @@ pub fn Curves.acceptance_panel(self, assessment: Assessment, area: Area) -> Html
     line("curve accept", accepted),
   ]
 
-  marks = assessment.given_rates().map(((rate, given)) => Mark {
+  marks = given_marks(assessment, (rate, given) => Mark {
     at: plot.point(given.rate * 100.0, given.accepted * 100.0),
     note: "{chance_text(assessment.plan.terms, given.accepted)} at {rate}",
   })
@@ -92,7 +93,7 @@ pub fn Curves.workload_panel(self, assessment: Assessment, area: Area) -> Html {
   layers.push(legend(area, [key]))
   layers.push(line("aside work", @points(plot, sample => F64(sample.usual_files))))
   layers.push(line("curve work", mean))
-  marks = assessment.given_rates().map(((rate, given)) => Mark {
+  marks = given_marks(assessment, (rate, given) => Mark {
     at: plot.point(given.rate * 100.0, given.mean_files),
     note: "{given.mean_files.to_fixed(1).with_commas()} at {rate}",
     // The curve usually rises through the first mark and falls through the second.
@@ -101,6 +102,14 @@ pub fn Curves.workload_panel(self, assessment: Assessment, area: Area) -> Html {
 
   layers.push(plot.marks("work", marks))
   "<g id=\"workload\">\n{layers}</g>\n"
+}
+
+// Makes a mark for the acceptable rate and one for the unacceptable rate, each from its forecast.
+fn given_marks(assessment: Assessment, mark: fn(Percent, Forecast) -> Mark) -> [Mark; 2] {
+  [
+    mark(assessment.plan.terms.acceptable, assessment.outlook.acceptable),
+    mark(assessment.plan.terms.unacceptable, assessment.outlook.unacceptable),
+  ]
 }
 
 // Fills the space below a curve.

@@ -123,9 +123,7 @@ const note_height = 16.0
 
 // Draws two marks. If their notes would crowd each other, the higher dot's goes above it, and the
 // lower dot's below it. At the foot of the plot there's no room for that, so they're stacked.
-pub fn Plot.marks(self, class: Str, marks: [Mark]) -> Html {
-  require marks.size == 2
-
+pub fn Plot.marks(self, class: Str, marks: [Mark; 2]) -> Html {
   var starts = marks.map(mark => @note_start(mark, mark.prefers_below))
   if are_crowded(starts[0], marks[0].note, starts[1], marks[1].note) {
     (higher, lower) = if marks[0].at.y <= marks[1].at.y { (0, 1) } else { (1, 0) }
