@@ -1,6 +1,7 @@
+// This leaves out the rule for ditto marks, which CSV doesn't have. sheet.tests tries that.
 fn rows_of(text: Str) -> List<List<Text>> {
   var sheet = scan.new(text), rows = List<List<Text>>()
-  while next_row(edit sheet) is some(cells) { rows.push(cells) }
+  while next_csv_row(edit sheet) is some(cells) { rows.push(cells) }
   rows
 }
 

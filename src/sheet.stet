@@ -1,10 +1,9 @@
 // Reads the results so far from one column of sheets that were saved as CSV.
-import csv
 import scan { Scanner }
 import system
 import ./results { how_to_write, read_word }
 import ./review { Finding }
-import ./rows { next_row, spaces }
+import ./rows { Unclear, next_row }
 
 // Standard input has no file name. The headings are row 1.
 pub data Place { file: Text?, row: Int }
@@ -12,8 +11,7 @@ pub data Place { file: Text?, row: Int }
 pub type Mistake =
   | no_heading(name: Text)
   | repeated_heading(name: Text)
-  | malformed(csv.ErrorKind)
-  | ditto_mark
+  | unclear(Unclear)
   | wrong_length(cells: Int, headings: Int)
   | unknown(cell: Text)
   | missing
@@ -25,8 +23,7 @@ pub BadRow is Shown {
     problem: LogLine = match @mistake {
       :no_heading(name) => "no column is headed \"{system.unquoted_line(name)}\""
       :repeated_heading(name) => "more than one column is headed \"{system.unquoted_line(name)}\""
-      :malformed(kind) => "{kind.message()}"
-      :ditto_mark => "a quote that may be a ditto mark joins this row to the next. Write the cell's text in its place"
+      :unclear(why) => "{why}"
       :wrong_length(cells, headings) =>
         "it has {count_of(cells, "cell")}, but the sheet has {count_of(headings, "heading")}"
       :unknown(cell) => "{cell} isn't a result. {how_to_write}"
@@ -95,18 +92,7 @@ fn Column.add_file(edit self, finding: Finding?, place: Place) {
 }
 
 fn read_row(edit sheet: Scanner, place: Place) -> List<Text>? {
-  row = next_row(edit sheet) catch kind { fail BadRow { place, mistake: :malformed(kind) } }
-  cells = try row
-  if cells.any(cell => may_be_ditto_marks(cell)) { fail BadRow { place, mistake: :ditto_mark } }
-  cells
-}
-
-// A ditto mark is a quote that's alone in its cell. To CSV, it opens a cell that takes in every row
-// up to the next quote.
-fn may_be_ditto_marks(quoted: Str) -> Bool {
-  if not quoted.has('\n') { return false }
-  start = quoted[quoted.bytes.skip(0, spaces)..]
-  start.starts_with(",") or start.starts_with("\n") or start.starts_with("\r\n")
+  next_row(edit sheet) catch why { fail BadRow { place, mistake: :unclear(why) } }
 }
 
 fn Column.position_in(self, headings: [Text], place: Place) -> Int {

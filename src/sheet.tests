@@ -53,10 +53,14 @@ test "a note that was typed by hand is ordinary text" {
 }
 
 test "a sheet is refused where a quote or a CR could hide results" {
-  expect_mistake("Result,Note\nok,\"Unsigned\nx,\n", 2, :malformed(:unclosed_quote))
-  expect_mistake("Result,Note\nok,\"Unsigned\nx,\"Late\"\n", 2, :malformed(:text_after_quote))
-  expect_mistake("Result,Note\rx,\rx,\r", 1, :malformed(:bare_cr))
-  expect_mistake("Result,Note\nok,\rx,\r", 2, :malformed(:bare_cr))
+  expect_mistake("Result,Note\nok,\"Unsigned\nx,\n", 2, :unclear(:not_csv(:unclosed_quote)))
+  expect_mistake(
+    "Result,Note\nok,\"Unsigned\nx,\"Late\"\n",
+    2,
+    :unclear(:not_csv(:text_after_quote)),
+  )
+  expect_mistake("Result,Note\rx,\rx,\r", 1, :unclear(:not_csv(:bare_cr)))
+  expect_mistake("Result,Note\nok,\rx,\r", 2, :unclear(:not_csv(:bare_cr)))
 }
 
 test "a file with no result doesn't give its place to the next" {
@@ -94,7 +98,7 @@ fn expect_note_is_ignored(note: Str, room: Int) {
   cell: Text = if is_plain { note } else { quoted }
   sheet = "{cell},Result,{quoted}\n{quoted},ok,{cell}\n{cell},x,{cell}\r\n{cell},,{quoted}"
   if is_like_ditto_marks(note) {
-    expect_mistake(sheet, 1, :ditto_mark)
+    expect_mistake(sheet, 1, :unclear(:ditto_mark))
   } else {
     expect (note, results_of(sheet)) == (note, findings(".x"))
   }
@@ -128,7 +132,7 @@ test "no ditto marks in a column lose a result" {
 
 test "a ditto mark is refused in any column, by the row where it opens" {
   row = each("\",x,\n\",x,", "L-2,\"\nx\",", "L-2,x,\" \t\r\nL-3,x,\"")
-  expect_mistake("File,Result,Note\nL-1,ok,\"Two\nlines\"\n{row}\n", 3, :ditto_mark)
+  expect_mistake("File,Result,Note\nL-1,ok,\"Two\nlines\"\n{row}\n", 3, :unclear(:ditto_mark))
 }
 
 const notes_with_quotes: List<Text> = [
