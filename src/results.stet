@@ -49,10 +49,16 @@ fn without_comment(line: Str) -> Str {
 }
 
 // A word is one file's result, or a run of marks such as ...x..
-pub fn read_word(word: Str) -> List<Finding>? {
-  lower = word.lower_ascii()
-  if lower == "ok" or lower == "clean" { return [:clean] }
-  if lower == "error" { return [:error] }
-  if not lower.bytes.all(mark => mark is '.' | 'x') { return none }
-  lower.bytes.map(mark => if mark == 'x' { Finding.error } else { Finding.clean })
+fn read_word(word: Str) -> List<Finding>? {
+  if read_one_result(word) is some(finding) { return [finding] }
+  if not word.bytes.all(mark => mark is '.' | 'x' | 'X') { return none }
+  word.bytes.map(mark => if mark == '.' { Finding.clean } else { Finding.error })
+}
+
+pub fn read_one_result(word: Str) -> Finding? {
+  match word.lower_ascii() {
+    "." | "ok" | "clean" => :clean
+    "x" | "error" => :error
+    else => none
+  }
 }

@@ -1,7 +1,7 @@
 // Reads the results so far from one column of sheets that were saved as CSV.
 import scan { Scanner }
 import system
-import ./results { how_to_write, read_word }
+import ./results { how_to_write, read_one_result }
 import ./review { Finding }
 import ./rows { Unclear, next_row }
 
@@ -109,9 +109,9 @@ fn Column.is_headed(self, heading: Str) -> Bool {
   heading.trim().equals_no_case_ascii(@name.trim())
 }
 
-// It's none for a file that's still to be checked.
+// It's none for a file that's still to be checked. A row stands for one file, so a run of marks
+// such as xx is refused here.
 fn read_cell(cell: Str, place: Place) -> Finding? {
   if cell.is_empty() { return none }
-  some([finding]) = read_word(cell) else fail BadRow { place, mistake: :unknown(cell) }
-  finding
+  read_one_result(cell) else fail BadRow { place, mistake: :unknown(cell) }
 }
