@@ -3,7 +3,7 @@
 // Stopping as soon as a verdict is certain changes no verdict. So one pass through Wald's table
 // estimates the risks of every number and maximum, where a forecast for each would be too slow. But
 // it rounds differently, so it only rules choices out. The forecast that the warnings use decides.
-import ./forecast { Reviews, forecast }
+import ./forecast { Chances, forecast }
 import ./outlook { Outlook, exceeds }
 import ./percent { Percent }
 import ./plan { MaxSample, Plan }
@@ -14,7 +14,7 @@ pub fn close_automatically(wald: Plan) -> Plan {
   claim result.closing is some(number) and result == wald.closed(number)
   claim result.closing == wald.closing_numbers(wald.max_sample()).least or keeps_accept_risk(result)
 
-  var bad = Reviews(wald.terms.unacceptable.fraction())
+  var bad = Chances(wald.terms.unacceptable.fraction())
   for limits in wald.limits[1..] { bad.check_file(limits) }
 
   least = wald.closing_numbers(wald.max_sample()).least
@@ -36,7 +36,7 @@ pub fn smallest_maximum(terms: Terms, up_to: MaxSample) -> Int? {
   claim if result is some(files) { 1 <= files <= up_to and auto_gives_no_warning(terms, files) }
 
   wald = Plan(terms, up_to)
-  var good = Reviews(terms.acceptable.fraction()), bad = Reviews(terms.unacceptable.fraction())
+  var good = Chances(terms.acceptable.fraction()), bad = Chances(terms.unacceptable.fraction())
   for files in 1..=up_to {
     good.check_file(wald.limits[files])
     bad.check_file(wald.limits[files])
@@ -55,8 +55,8 @@ fn auto_gives_no_warning(terms: Terms, max_sample: MaxSample) -> Bool {
 }
 
 // Returns the largest allowed number that may keep the risk of accepting, for a maximum of `files`.
-// `bad` is the reviews of unacceptable batches after that many files.
-fn largest_candidate(wald: Plan, files: Int, bad: Reviews) -> Int? {
+// `bad` has the chances for an unacceptable batch after that many files.
+fn largest_candidate(wald: Plan, files: Int, bad: Chances) -> Int? {
   allowed = wald.closing_numbers(files)
   risk = wald.terms.accept_risk
   ruled_out = bad.first_to_accept_too_many(chance => surely_exceeds(chance, risk, files))

@@ -67,12 +67,13 @@ fn Going.drop_negligible(edit self) {
 
 fn Going.total(self) -> F64 { @chances[@fewest..].sum() }
 
-// All reviews of batches with one true error rate, as they stand after some number of files.
-pub type Reviews { rate: F64, going: Going = Going {}, accepted: F64 = 0.0, rejected: F64 = 0.0 }
+// The chances that a review has been accepted, has been rejected or is still going, after some
+// number of files from a batch with this true error rate.
+pub type Chances { rate: F64, going: Going = Going {}, accepted: F64 = 0.0, rejected: F64 = 0.0 }
 
-pub fn Reviews.new(rate: F64) -> Reviews { Reviews { rate } }
+pub fn Chances.new(rate: F64) -> Chances { Chances { rate } }
 
-pub fn Reviews.check_file(edit self, limits: Limits) {
+pub fn Chances.check_file(edit self, limits: Limits) {
   if @going.is_empty() { return }
 
   @going.step(@rate)
@@ -83,7 +84,7 @@ pub fn Reviews.check_file(edit self, limits: Limits) {
 
 // Supposing that the sample ends here, returns the smallest closing number whose chance of
 // acceptance is too high.
-pub fn Reviews.first_to_accept_too_many(self, is_too_high: fn(F64) -> Bool) -> Int? {
+pub fn Chances.first_to_accept_too_many(self, is_too_high: fn(F64) -> Bool) -> Int? {
   var accepted = @accepted
   if is_too_high(accepted) { return 0 }
   for errors in @going.fewest..@going.chances.size {
@@ -95,7 +96,7 @@ pub fn Reviews.first_to_accept_too_many(self, is_too_high: fn(F64) -> Bool) -> I
 }
 
 // Supposing that the sample ends here, returns the chance of rejection under a closing number.
-pub fn Reviews.rejected_under(self, number: Int) -> F64 {
+pub fn Chances.rejected_under(self, number: Int) -> F64 {
   first = max(number + 1, @going.fewest)
   if first < @going.chances.size { @rejected + @going.chances[first..].sum() } else { @rejected }
 }
@@ -104,18 +105,18 @@ pub fn forecast(plan: Plan, rate: F64) -> Forecast {
   require 0.0 <= rate <= 1.0
   claim identical(result.rate, rate)
 
-  var reviews = Reviews(rate), mean_files = 0.0, usual_files = 0
+  var so_far = Chances(rate), mean_files = 0.0, usual_files = 0
   for files in 1..=plan.max_sample() {
-    if reviews.going.is_empty() { break }
+    if so_far.going.is_empty() { break }
 
     // The mean is the sum of the chances that each file has to be checked.
-    chance_needed = reviews.going.total()
+    chance_needed = so_far.going.total()
     mean_files += chance_needed
     if chance_needed > unusual { usual_files = files }
 
-    reviews.check_file(plan.limits[files])
+    so_far.check_file(plan.limits[files])
   }
 
-  Reviews { accepted, rejected, going, .. } = reviews
+  Chances { accepted, rejected, going, .. } = so_far
   Forecast { rate, accepted, rejected, inconclusive: going.total(), mean_files, usual_files }
 }

@@ -167,39 +167,3 @@ pub fn Plan.limit(self, boundary: Boundary, files: Int) -> Int? {
 
   if 0 <= errors <= files { errors } else { none }
 }
-
-// The numbers of files from `first` to `last`, which all have the same value.
-pub data Stretch<T> { first: Int, last: Int, value: T }
-
-pub fn Stretch.files_text(self, to: Str) -> Text {
-  if @first == @last { return @first.with_commas() }
-  "{@first.with_commas()}{to}{@last.with_commas()}"
-}
-
-// Splits the numbers of files from 1 to `last` wherever their value changes.
-pub fn stretches<T: Equal + Copy>(last: Int, value_at: fn(Int) -> T) -> List<Stretch<T>> {
-  // They run from 1 to `last`, with no gap and no overlap.
-  claim (result.last()?.last else 0) == max(last, 0)
-  claim every at, stretch in result {
-    stretch.first <= stretch.last
-      and stretch.first == if at == 0 { 1 } else { result[at - 1].last + 1 }
-  }
-
-  claim every stretch in result {
-    1 <= stretch.first
-      and stretch.last <= last
-      and every files in stretch.first..=stretch.last { stretch.value == value_at(files) }
-  }
-
-  var found = List<Stretch<T>>()
-  for files in 1..=last {
-    value = value_at(files)
-    if found.last() is some(open) and open.value == value {
-      found[found.size - 1].last = files
-    } else {
-      found.push(Stretch { first: files, last: files, value })
-    }
-  }
-
-  found
-}

@@ -1,9 +1,10 @@
 import ./helpers { Evidence, lengthy_terms, likely_terms, model_boundary, terms_of, varied_terms }
+import ./spans { LimitSpan, limit_spans }
 
 test "the limits are those in Montgomery's textbook example" {
   plan = Plan(terms_of("1% 6% 5% 10%"), 46)
-  expect stretches(46, files => plan.limit(:accept, files))
-    == [Stretch { first: 1, last: 43, value: none }, Stretch { first: 44, last: 46, value: 0 }]
+  expect limit_spans(46, files => plan.limit(:accept, files))
+    == [LimitSpan { first: 1, last: 43, value: none }, LimitSpan { first: 44, last: 46, value: 0 }]
   expect plan.limit(:reject, 1) is none
   expect plan.limit(:reject, 2) == 2
   expect plan.limit(:reject, 45) == 3

@@ -2,8 +2,9 @@
 import ./assessment { Assessment, closing_text }
 import ./closing { smallest_maximum }
 import ./outlook { Outlook, borderline_rate, chance_text }
-import ./plan { Plan, stretches }
+import ./plan { Plan }
 import ./wald { Terms }
+import ./spans { limit_spans }
 
 pub fn report(assessment: Assessment) -> Text {
   [
@@ -80,11 +81,13 @@ fn maximum_advice(terms: Terms) -> Text {
 
 fn limits_section(plan: Plan) -> Text {
   var rows: List<List<Text>> = [["Files checked", "Accept at or below", "Reject at or above"]]
-  limits =
-    stretches(plan.max_sample(), files => (plan.limit(:accept, files), plan.limit(:reject, files)))
-  for stretch in limits {
-    (accept, reject) = stretch.value
-    rows.push([stretch.files_text(" to "), limit_text(accept), limit_text(reject)])
+  limits = limit_spans(
+    plan.max_sample(),
+    files => (plan.limit(:accept, files), plan.limit(:reject, files)),
+  )
+  for span in limits {
+    (accept, reject) = span.value
+    rows.push([span.files_text(" to "), limit_text(accept), limit_text(reject)])
   }
 
   "Limits on the errors found (- means not yet possible)\n{columns(rows)}"

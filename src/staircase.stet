@@ -4,9 +4,10 @@ import ./assessment { Assessment }
 import ./drawing {
   Area, Axis, KeyRow, Plot, Point, dot, label, legend, line, region, text_width, title,
 }
-import ./plan { Plan, stretches }
+import ./plan { Plan }
 import ./review { Outcome, Review, errors_in, is_between }
 import ./wald { Boundary, Line }
+import ./spans { limit_spans }
 
 pub fn staircase_panel(assessment: Assessment, area: Area) -> Html {
   plan = assessment.plan
@@ -203,16 +204,16 @@ fn height_to_clear(plan: Plan, boundary: Boundary, files: F64) -> F64 {
 // mark short, but its label still names all of them.
 fn limit_marks(plot: Plot, plan: Plan, boundary: Boundary, shown: Int) -> Html {
   var shapes = List<Html>()
-  for stretch in stretches(plan.max_sample(), files => plan.limit(boundary, files)) {
-    if stretch.first > shown { break }
-    errors = stretch.value else continue
-    last_shown = min(stretch.last, shown)
-    start = plot.point(F64(stretch.first), F64(errors))
+  for span in limit_spans(plan.max_sample(), files => plan.limit(boundary, files)) {
+    if span.first > shown { break }
+    errors = span.value else continue
+    last_shown = min(span.last, shown)
+    start = plot.point(F64(span.first), F64(errors))
     end = plot.point(F64(last_shown), F64(errors))
     shapes.push(line("limit {boundary.name}", [start, end]))
 
-    files = stretch.files_text("–")
-    files_wide = F64(last_shown - stretch.first + 1)
+    files = span.files_text("–")
+    files_wide = F64(last_shown - span.first + 1)
     if text_width(files) + 6.0 <= files_wide * plot.area.width / plot.across.high {
       away = match boundary {
         :accept => 16.0
@@ -220,7 +221,7 @@ fn limit_marks(plot: Plot, plan: Plan, boundary: Boundary, shown: Int) -> Html {
       }
 
       // The closing rule's steep climb ends on its marks, and would cross a label straight below.
-      is_on_climb = boundary == :accept and plan.is_between_lines(stretch.first, errors)
+      is_on_climb = boundary == :accept and plan.is_between_lines(span.first, errors)
       along = if is_on_climb { text_width(files) / 2.0 + 3.0 } else { (end.x - start.x) / 2.0 }
       shapes.push(label("span {boundary.name}", start.moved(along, away), files))
     }
