@@ -111,11 +111,15 @@ test "the printed limits agree with the drawn boundaries at every step" {
   expect_agreement(Assessment(Plan(terms_of(each(varied_terms)), each(1, 2, 19, 150)), []))
 }
 
-test "they agree for any terms" (terms: Terms, size: u8) {
+test "printed and drawn limits agree for any terms" (terms: Terms, size: u8) {
   expect_agreement(Assessment(Plan(terms, 1 + size % 64), []))
 }
 
-test "they agree for any results" (terms: Terms, size: u8, results: List<Finding>) {
+test "printed and drawn limits agree for any results" (
+  terms: Terms,
+  size: u8,
+  results: List<Finding>,
+) {
   expect_agreement(Assessment(Plan(terms, 1 + Int(size)), results))
 }
 
@@ -132,7 +136,7 @@ fn long_batch(plan: Plan, course: Course, lingering: Int, size: Int, seed: u64 =
 }
 
 // The results decide how many files the panel shows, and so where everything in it is drawn.
-test "they agree for thousands of files, however far the review has got" {
+test "printed and drawn limits agree for thousands of files, however far the review has got" {
   plan = Plan(terms_of(each(varied_terms + lengthy_terms)), 3_000)
   size = each(0, 400, 3_000)
   expect_agreement(long_batch(plan, :wandering, size, size))
@@ -146,7 +150,9 @@ fn LikelyBatch.assessment(self) -> Assessment {
   long_batch(plan, @course, lingering, lingering + @more, @seed)
 }
 
-test "they agree for a likely batch" (batch: LikelyBatch) { expect_agreement(batch.assessment()) }
+test "printed and drawn limits agree for a likely batch" (batch: LikelyBatch) {
+  expect_agreement(batch.assessment())
+}
 
 test "the staircase rises at each error, and points to where acceptance is" {
   panel = Panel(chart(usual_batch("..xx.")), "staircase")
@@ -256,16 +262,18 @@ test "any staircase ends at the reported count, and touches a line only for a ve
   expect_staircase(Assessment(Plan(terms, 1 + Int(size)), results))
 }
 
-test "a likely batch's does" (batch: LikelyBatch) { expect_staircase(batch.assessment()) }
+test "a likely batch's staircase agrees with its report" (batch: LikelyBatch) {
+  expect_staircase(batch.assessment())
+}
 
-test "every short staircase does" {
+test "every short staircase agrees with its report" {
   plan = Plan(terms_of(each(varied_terms)), 5)
   var marks = ""
   for _ in 0..each(0..=6) { marks.add(each(".", "x")) }
   expect_staircase(Assessment(plan, findings(marks)))
 }
 
-test "one of thousands of files does, however it ends" {
+test "a staircase of thousands of files agrees with its report, however it ends" {
   plan = Plan(terms_of(each(lengthy_terms + ["25% 75% 10% 10%"])), 3_000)
   (course, lingering, size, verdict) = each(
     (Course.along_accept, 2_000, 3_010, "Stop and accept"),
@@ -330,11 +338,19 @@ test "the limits, the boundaries and the staircase agree under a closing rule" {
   }
 }
 
-test "they do for any terms" (terms: Terms, size: u8, choice: u8, results: List<Finding>) {
+test "a closing rule's chart agrees with its report for any terms" (
+  terms: Terms,
+  size: u8,
+  choice: u8,
+  results: List<Finding>,
+) {
   expect_closed_chart(Assessment(closed_plan(Plan(terms, 1 + Int(size)), choice), results))
 }
 
-test "they do for a likely batch" (batch: LikelyBatch, choice: u8) {
+test "a closing rule's chart agrees with its report for a likely batch" (
+  batch: LikelyBatch,
+  choice: u8,
+) {
   open = batch.assessment()
   expect_closed_chart(Assessment(closed_plan(open.plan, choice), open.results))
 }

@@ -19,15 +19,15 @@ test "auto takes the largest number with no warning about accepting, or else the
   for max_sample in 1..=60 { expect_model_number(Plan(terms, max_sample)) }
 }
 
-test "it does for thousands of files" {
+test "auto takes the model's number for thousands of files" {
   expect_model_number(Plan(terms_of(each(lengthy_terms)), each(300, 1_000, 3_000)))
 }
 
-test "it does for any terms" (terms: Terms, size: u8) {
+test "auto takes the model's number for any terms" (terms: Terms, size: u8) {
   expect_model_number(Plan(terms, 1 + size % 64))
 }
 
-test "it does for a likely plan" (seed: u64, size: u8) {
+test "auto takes the model's number for a likely plan" (seed: u64, size: u8) {
   expect_model_number(Plan(likely_terms(seed), 1 + 2 * Int(size)))
 }
 
@@ -55,23 +55,23 @@ test "the smallest maximum is the first at which auto gives no warning" {
   expect smallest_maximum(terms, 210) == model_maximum(terms, 210)
 }
 
-test "it is for any terms" (terms: Terms) {
+test "the smallest maximum is the model's for any terms" (terms: Terms) {
   expect smallest_maximum(terms, 20) == model_maximum(terms, 20)
 }
 
-test "it is for a likely plan" (seed: u64) {
+test "the smallest maximum is the model's for a likely plan" (seed: u64) {
   expect smallest_maximum(likely_terms(seed), 120) == model_maximum(likely_terms(seed), 120)
 }
 
 // Round percentages often meet a risk exactly.
-test "it is for round terms" {
+test "the smallest maximum is the model's for round terms" {
   terms = terms_of(
     "{each(10, 20, 25)}% {each(50, 75, 80, 90)}% {each(1, 10, 20, 25)}% {each(1, 10, 20, 25)}%"
   )
   expect smallest_maximum(terms, 60) == model_maximum(terms, 60)
 }
 
-test "the search takes in its last maximum, and goes no further" {
+test "the search for the smallest maximum takes in its last one, and goes no further" {
   expect smallest_maximum(terms_of("2% 8% 5% 10%"), 161) == 161
   expect smallest_maximum(terms_of("2% 8% 5% 10%"), 160) is none
 }

@@ -43,7 +43,7 @@ test "the curves show the plan's forecasts" {
 }
 
 // The picture is rounded to a thousandth of a pixel, and here a pixel is up to ten files high.
-test "they do for a long plan" {
+test "the curves show a long plan's forecasts" {
   expect_curves(Plan(terms_of(each(lengthy_terms)), 2_000), files_tolerance: 0.05)
 }
 
@@ -102,12 +102,15 @@ test "each panel's notes are clear of each other, inside it and near their dots"
   expect_legible_notes(if closing is some(choice) { closed_plan(wald, choice) } else { wald })
 }
 
-test "they are for likely terms" (seed: u64, size: u8) {
+test "the notes are clear of each other and near their dots for likely terms" (
+  seed: u64,
+  size: u8,
+) {
   expect_legible_notes(Plan(likely_terms(seed), 1 + Int(size)))
 }
 
 // These put the dots level or nearly so, at the top of a panel, at its foot and in between.
-test "they are for long notes" {
+test "long notes are clear of each other, inside their panel and near their dots" {
   rates = each("95% 99.9%", "0.000001% 0.000002%", "1.234567% 2.345678%", "91.234567% 99.999999%")
   risks = each("0.000001% 0.000001%", "5% 10%", "0.000001% 99%", "99% 0.000001%")
   expect_legible_notes(Plan(terms_of("{rates} {risks}"), each(1, 8, 50, 150)))

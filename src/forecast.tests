@@ -47,7 +47,10 @@ test "a forecast matches the reviews of every possible batch" {
   }
 }
 
-test "it does for any terms" (terms: Terms, rate: u8) {
+test "a forecast for any terms matches the reviews of every possible batch" (
+  terms: Terms,
+  rate: u8,
+) {
   plan = Plan(terms, 7)
   expect_near(forecast(plan, F64(rate) / 255.0), by_enumeration(plan, F64(rate) / 255.0))
 }
@@ -99,7 +102,11 @@ test "a forecast for thousands of files matches one that's worked backward" {
   expect_near(forecast(plan, rate), by_working_back(plan, rate))
 }
 
-test "it does for a likely plan at any rate up to 10%" (seed: u64, size: u8, part: u8) {
+test "a likely plan's forecast matches one that's worked backward, at any rate up to 10%" (
+  seed: u64,
+  size: u8,
+  part: u8,
+) {
   plan = Plan(likely_terms(seed), 200 + 7 * Int(size))
   rate = 0.1 * F64(part) / 255.0
   expect_near(forecast(plan, rate), by_working_back(plan, rate))
@@ -114,14 +121,18 @@ test "a closed plan's forecast matches every possible batch, and leaves none wit
   }
 }
 
-test "a long closed plan's matches one that's worked backward" (seed: u64, size: u8, choice: u8) {
+test "a long closed plan's forecast matches one that's worked backward" (
+  seed: u64,
+  size: u8,
+  choice: u8,
+) {
   plan = closed_plan(Plan(likely_terms(seed), 20 + 3 * Int(size)), choice)
   rate = plan.line(:accept).slope
   expect_near(forecast(plan, rate), by_working_back(plan, rate))
 }
 
 // A separate program worked these out from the terms alone, by counting paths in exact fractions.
-test "long plans match exact figures" {
+test "long plans' forecasts match exact figures" {
   expect_near(forecast(Plan(terms_of("0.5% 1% 5% 10%"), 3_000), 0.005), Forecast {
     rate: 0.005,
     accepted: 0.90275893997687,
@@ -142,7 +153,7 @@ test "long plans match exact figures" {
 }
 
 // This plan ends when clean files or errors are two ahead, which is the gambler's ruin.
-test "a long plan matches a known closed form" {
+test "a long plan's forecast matches a known closed form" {
   plan = Plan(terms_of("25% 75% 10% 10%"), 100_000)
   expect_near(forecast(plan, 0.25), Forecast {
     rate: 0.25,

@@ -52,7 +52,7 @@ fn expect_model_edge(terms: Terms, max_sample: Int, boundary: Boundary) {
   }
 }
 
-test "every row is the model's, for thousands of files" {
+test "every row of limits is the model's, for thousands of files" {
   expect_model_edge(terms_of(each(varied_terms + lengthy_terms)), 5_000, each(Boundary.all))
 }
 

@@ -25,10 +25,6 @@ test "a comment ends with its line, however that ends" {
   expect read_results("ok # Monday{end}oops") fails BadLine { line: 2, mistake: :unknown("oops") }
 }
 
-test "a comment ends at Unicode's line separator" {
-  expect read_results("# Monday\u{2028}xxx\n") == [:error, :error, :error]
-}
-
 test "a comment hides the rest of its line, and no more" (lines: List<(Finding, Text?, LineEnd)>) {
   var text = ""
   for (finding, comment, end) in lines {

@@ -112,6 +112,9 @@ test "a closing rule gives the verdict of checking on, at the first file where i
   expect_verdicts_when_certain(Plan(terms_of(each(varied_terms)), each(1..=8)))
 }
 
-test "it does for any terms" (terms: Terms, size: u8) {
+test "a closing rule's verdict comes as soon as it's certain, for any terms" (
+  terms: Terms,
+  size: u8,
+) {
   expect_verdicts_when_certain(Plan(terms, 1 + size % 6))
 }

@@ -35,12 +35,12 @@ fn expect_model_boundaries(terms: Terms, files: Int) {
   }
 }
 
-test "every small count agrees with exact fractions" {
+test "every small count's boundary agrees with exact fractions" {
   terms = terms_of(each(varied_terms))
   for files in 0..=40 { expect_model_boundaries(terms, files) }
 }
 
-test "any terms agree with exact fractions" (terms: Terms, files: u8) {
+test "a count's boundary agrees with exact fractions for any terms" (terms: Terms, files: u8) {
   expect_model_boundaries(terms, files % 64)
 }
 
@@ -99,4 +99,6 @@ test "a count that only just misses a line is on the right side of it" {
   for files in 1..3_000 by 97 { expect_near_misses(rates, files) }
 }
 
-test "it is at any rates" (rates: Terms, files: u8) { expect_near_misses(rates, 1 + Int(files)) }
+test "a near miss is on the right side of its line at any rates" (rates: Terms, files: u8) {
+  expect_near_misses(rates, 1 + Int(files))
+}
