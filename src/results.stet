@@ -56,9 +56,9 @@ fn read_word(word: Str) -> List<Finding>? {
 }
 
 pub fn read_one_result(word: Str) -> Finding? {
-  match word.lower_ascii() {
-    "." | "ok" | "clean" => :clean
-    "x" | "error" => :error
-    else => none
+  if word == "." or word.equals_no_case_ascii("ok") or word.equals_no_case_ascii("clean") {
+    return :clean
   }
+
+  if word is "x" | "X" or word.equals_no_case_ascii("error") { :error } else { none }
 }
